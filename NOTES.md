@@ -1,0 +1,18 @@
+# Notes
+
+## Open questions
+1. **When is a notice "delivered"?** Mail gives no receipt. Here a notice is delivered once the relay has accepted it, for as long as nobody reports a bounce. A bounce that's reported after the bank has the collection is recorded, but can't recall it.
+2. **Does a move to a later date need a new notice?** The spec's first line says "earlier", and its second paragraph says "when a date moves". Here every move needs one, with the full notice period. So a small move at the last moment defers the collection by a whole period.
+3. **Does a lower amount count as drift?** Here it does: the tolerance applies in both directions.
+4. **Whose business days?** Here they're Monday to Friday in UTC, less the holidays that the operator lists.
+
+## Rules that must always hold
+1. Nobody is charged unless a delivered notice for that collection was sent at least the notice period earlier.
+2. Nobody is charged an amount that differs from their latest notice by more than the tolerance, which is a percentage of the noticed amount, rounded down to whole cents.
+3. Nobody is charged on any day but the one that their latest notice names.
+4. A deferred collection falls on the earliest business day that its new notice allows.
+5. A cancelled collection is never submitted, even if it was already due.
+6. Nobody is charged twice for one collection.
+
+## Other rules
+- The notice period is counted in dates, from the day that the notice is sent, and not in hours. A notice that's sent on a weekend or a holiday counts as sent on the next business day.
