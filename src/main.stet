@@ -1,0 +1,48 @@
+// A service that tells payers of each direct debit before it's collected. Any number of copies can
+// share the database. NOTES.md has the rules that must always hold.
+
+import cores
+import keys
+import settings
+import system
+import server/config
+import server/db { Db }
+import server/http
+import ./access
+import ./database
+import ./mandate_routes
+
+fn add_routes(edit router: http.Router<Text>) {
+  mandate_routes.add_routes(edit router)
+  router.health("/healthz", () => true)
+}
+
+fn main() {
+  system.private_file_modes()
+  host = settings.host("HOST") else "127.0.0.1"
+  port = settings.port("PORT") else 8080
+  token = Keys.get("API_TOKEN") else fail config.invalid("API_TOKEN", "it isn't set")
+  if not keys.has_min_size(token, 16) {
+    fail config.invalid("API_TOKEN", "it's under 16 bytes, so it could be guessed")
+  }
+
+  // Check the settings first, since a migration can't be undone.
+  http_config = http.Config { max_body: 65_536 }
+  http_config.validate(host)
+
+  var opened = db.open_from_settings(db.all_serializable())
+  opened.migrate<database.Migrations>()
+
+  cores.each(config.core_count(port), _ => {
+    with Db = opened {
+      http.serve(
+        host,
+        port,
+        http_config,
+        request => access.sign_in(request, token),
+        http.json_errors,
+        add_routes,
+      )
+    }
+  })
+}

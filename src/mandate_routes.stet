@@ -1,0 +1,59 @@
+// The routes for mandates.
+import error
+import json { Json }
+import sql { Row }
+import server/db { Page, Tx }
+import server/http { Created }
+import server/owned
+import server/row_ids { Id }
+import server/verbs { Verbs }
+import ./access { Business }
+import ./mandate { Currency, Email, Mandate, NoticeDays, PayerName, Percent }
+import ./store { Mandates }
+
+pub fn add_routes(edit router: http.Router<Text>) {
+  router.change("POST /mandates", add)
+  router.read("GET /mandates", list)
+  router.query("GET /mandates/:id", show)
+}
+
+data NewMandate is Json {
+  payer_name: PayerName,
+  email: Email,
+  currency: Currency,
+  notice_days: NoticeDays,
+  tolerance_percent: Percent,
+}
+
+data MandateView is Json, Row {
+  id: Id<Mandates>,
+  payer_name: Text,
+  email: Text,
+  currency: Text,
+  notice_days: Int,
+  tolerance_percent: Percent,
+  is_cancelled: Bool,
+}
+
+fn view(edit tx: Tx, id: Int) -> MandateView {
+  error.found(tx.find<MandateView>(store.mandates(), id))
+}
+
+fn add(_: Business, edit tx: Tx, take new: NewMandate) -> Created<MandateView> {
+  NewMandate { payer_name, email, currency, notice_days, tolerance_percent } = take new
+  id = store.add_mandate(edit tx, Mandate {
+    payer_name,
+    email,
+    currency,
+    notice_days,
+    tolerance_percent,
+  })
+
+  Created(view(edit tx, id))
+}
+
+fn list(_: Business, paging: owned.Wanted<100>) -> Page<MandateView> {
+  db.page<MandateView>(store.mandates(), "id", paging.page())
+}
+
+fn show(_: Business, edit tx: Tx, id: Int) -> MandateView { view(edit tx, id) }
