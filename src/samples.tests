@@ -1,0 +1,5 @@
+// Values that several files' tests use.
+import time { Date }
+
+// March 1, 2027 is a Monday.
+pub fn march(day: Int) -> Date { Date.of(2027, 3, day) else panic("March has no day {day}") }
