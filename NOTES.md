@@ -16,3 +16,4 @@
 
 ## Other rules
 - The notice period is counted in dates, from the day that the notice is sent, and not in hours. A notice that's sent on a weekend or a holiday counts as sent on the next business day.
+- A collection that's requested for a weekend or a holiday falls on the next business day. A date that has passed is refused.

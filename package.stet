@@ -6,4 +6,4 @@ limits src/main.stet
   may connect to $DATABASE_URL
 
   only src/store may use server/tables
-  nobody may use db.unchecked
+  only src/store may use db.unchecked

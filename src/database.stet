@@ -1,5 +1,6 @@
 // The migrations.
 import server/db
+import server/db_group
 import server/idempotency_sql
 
 pub type Migrations {}
@@ -22,6 +23,21 @@ pub Migrations is db.Schema {
           notice_days integer not null check (notice_days >= 1),
           tolerance_percent numeric(5, 2) not null check (tolerance_percent between 0 and 100),
           is_cancelled boolean not null)
+        """,
+    ),
+    db_group.create_table,
+    db.step(
+      "create_collection",
+      """
+        create table collection (
+          id bigserial primary key,
+          mandate_id bigint not null references mandate,
+          amount_cents bigint not null check (amount_cents >= 1),
+          requested_date date not null,
+          date date not null check (date >= requested_date),
+          status text not null);
+        create index collection_by_mandate on collection (mandate_id, id);
+        create index collection_by_status on collection (status, id)
         """,
     ),
   ]

@@ -9,11 +9,14 @@ import server/config
 import server/db { Db }
 import server/http
 import ./access
+import ./calendar
+import ./collection_routes
 import ./database
 import ./mandate_routes
 
 fn add_routes(edit router: http.Router<Text>) {
   mandate_routes.add_routes(edit router)
+  collection_routes.add_routes(edit router)
   router.health("/healthz", () => true)
 }
 
@@ -26,15 +29,18 @@ fn main() {
     fail config.invalid("API_TOKEN", "it's under 16 bytes, so it could be guessed")
   }
 
+  business_days = calendar.from_settings()
+
   // Check the settings first, since a migration can't be undone.
   http_config = http.Config { max_body: 65_536 }
   http_config.validate(host)
 
-  var opened = db.open_from_settings(db.all_serializable())
+  // Every change to a plan takes its lock first, so it sees all of the earlier ones.
+  var opened = db.open_from_settings(db.all_read_committed())
   opened.migrate<database.Migrations>()
 
   cores.each(config.core_count(port), _ => {
-    with Db = opened {
+    with Db = opened, settings.Given = settings.give(business_days) {
       http.serve(
         host,
         port,

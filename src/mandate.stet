@@ -9,6 +9,7 @@ pub type Currency = Text
   where it.size == 3 and it.bytes.all(letter => letter is 'A'..='Z'),
     "must be three capital letters"
 
+pub type Cents = Int where 1 <= it <= 99_999_999_999  // The most that a SEPA debit can be.
 pub type NoticeDays = Int where 1 <= it <= 365
 pub type Hundredths = Decimal(2)
 pub type Percent = Hundredths where 0 <= it <= 100

@@ -1,9 +1,14 @@
-// The tables, as the rest of the program reaches them.
+// The tables. Other modules can read them, but change a plan only through `update`.
+import error
+import settings
 import sql
 import server/db { Tx }
+import server/db_group
 import server/row
 import server/row_ids
 import server/tables
+import ./calendar { Calendar }
+import ./plan { Plan }
 import ./mandate { Mandate }
 
 pub type Mandates {}
@@ -14,6 +19,10 @@ pub Mandates is row_ids.Table {
   fn column() -> row_ids.Column { Mandates.whole().ids_in("id") }
 }
 
+pub type Collections {}
+Collections is tables.Shared { name = "collection" }
+
+pub fn collections() -> sql.Rows<Collections> { Collections.rows().read_only() }
 pub fn mandates() -> sql.Rows<Mandates> { Mandates.rows().read_only() }
 
 // Returns the new mandate's id.
@@ -23,4 +32,59 @@ pub fn add_mandate(edit tx: Tx, new: Mandate) -> Int {
     values ({new.payer_name}, {new.email}, {new.currency}, {new.notice_days}, {new.tolerance_percent}, false)
     returning id
     """))
+}
+
+fn plan_tables(edit plan: Plan, edit group: db_group.Tables) {
+  group.required_row("mandate (id)", edit plan.mandate)
+  group.rows("collection (mandate_id, id)", edit plan.collections)
+}
+
+// Loading replaces this, or fails with 404.
+fn blank_plan() -> Plan {
+  Plan {
+    mandate: Mandate {
+      payer_name: "-",
+      email: "nobody@example.invalid",
+      currency: "XXX",
+      notice_days: 1,
+      tolerance_percent: 0,
+    },
+  }
+}
+
+// These claims are proved for every change that a route or a job passes to `update`.
+fn keep_rules<T: Owned>(
+  edit plan: Plan,
+  calendar: Calendar,
+  now: Moment,
+  change: pure fn(edit Plan, Calendar, Moment) -> T fails error.Error,
+) -> T {
+  // A cancelled collection never changes again.
+  claim every id: Int {
+    if succeeds and (old plan).collections.get(id) is some(was) and was.status == :cancelled {
+      plan.collections.get(id) == some(was)
+    }
+  }
+
+  change(edit plan, calendar, now)
+}
+
+// Locks and loads a mandate's plan, and saves what `change` does to it. Returns what `change`
+// returns, and the plan as it's now stored.
+pub fn update<T: Owned>(
+  edit tx: Tx,
+  mandate_id: Int,
+  change: pure fn(edit Plan, Calendar, Moment) -> T fails error.Error,
+) -> (T, Plan) {
+  calendar = settings.Given<Calendar>.get()
+  now = Clock.now()
+  key = db_group.key(["{mandate_id}"])
+  db_group.update(
+    edit tx,
+    key,
+    blank_plan(),
+    plan_tables,
+    _ => true,
+    plan => { keep_rules(edit plan, calendar, now, change) },
+  )
 }

@@ -1,0 +1,61 @@
+// The routes for collections.
+import error
+import json { Json }
+import maps
+import sql { Row }
+import time { Date }
+import server/db { Page, Tx }
+import server/http { Created }
+import server/owned
+import server/verbs { Verbs }
+import ./access { Business }
+import ./collection { Status }
+import ./mandate { Cents }
+import ./store
+
+pub fn add_routes(edit router: http.Router<Text>) {
+  router.change("POST /mandates/:mandate_id/collections", add)
+  router.read("GET /collections", list)
+  router.query("GET /collections/:id", show)
+  router.change("POST /collections/:id/cancel", cancel)
+}
+
+data CollectionView is Json, Row {
+  id: Int,
+  mandate_id: Int,
+  amount_cents: Int,
+  requested_date: Date,
+  date: Date,
+  status: Status,
+}
+
+fn view(edit tx: Tx, id: Int) -> CollectionView {
+  error.found(tx.find<CollectionView>(store.collections(), id))
+}
+
+data NewCollection is Json { amount_cents: Cents, requested_date: Date }
+
+fn add(_: Business, edit tx: Tx, mandate_id: Int, new: NewCollection) -> Created<CollectionView> {
+  (_, saved) = store.update(edit tx, mandate_id, (plan, calendar, now) => {
+    plan.add_collection(new.amount_cents, new.requested_date, calendar, now)
+  })
+
+  Created(view(edit tx, maps.last_key(saved.collections)))
+}
+
+data Filter is http.Query { mandate_id: Int? = none, status: Status? = none }
+
+fn list(_: Business, filter: Filter, paging: owned.Wanted<100>) -> Page<CollectionView> {
+  var rows = store.collections()
+  if filter.mandate_id is some(mandate_id) { rows = rows.where("mandate_id = {mandate_id}") }
+  if filter.status is some(status) { rows = rows.where("status = {status}") }
+  db.page<CollectionView>(rows, "id", paging.page())
+}
+
+fn show(_: Business, edit tx: Tx, id: Int) -> CollectionView { view(edit tx, id) }
+
+fn cancel(_: Business, edit tx: Tx, id: Int) -> CollectionView {
+  mandate_id = view(edit tx, id).mandate_id
+  _ = store.update(edit tx, mandate_id, (plan, _, _) => plan.cancel_collection(id))
+  view(edit tx, id)
+}
