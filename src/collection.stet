@@ -4,8 +4,14 @@ import sql { Row }
 import time { Date }
 import ./calendar { Calendar }
 import ./mandate { Cents, Mandate }
+import ./notice { Notice }
 
-pub type Status = awaiting_notice | cancelled
+pub table Status  | is_open: Bool {
+  awaiting_notice | true
+  noticed         | true
+  cancelled       | false
+}
+
 pub Status is Json, Row
 
 pub data Collection is Row {
@@ -13,11 +19,56 @@ pub data Collection is Row {
   requested_date: Date,
   date: Date,  // When it's expected to be collected, which is later if it has been deferred.
   status: Status = :awaiting_notice,
+  notice_id: Int? = none,  // Its latest notice. Only that one counts, since it replaces the others.
+  due_at: Moment? = none,  // When a job next has work to do on it.
 }
 
-// Works out the date of a collection that hasn't ended.
-pub fn Collection.reschedule(edit self, mandate: Mandate, calendar: Calendar, now: Moment) {
-  @date = calendar.first_allowed(@requested_date, time.date(now), mandate.notice_days)
+// A first notice goes out this many business days before it has to, so that a short outage or a
+// bounce needn't defer the collection.
+const spare_days = 2
+
+// Whether `notice` was delivered in time, and still describes this collection.
+fn Collection.is_covered_by(self, notice: Notice, mandate: Mandate, calendar: Calendar) -> Bool {
+  sent_at = notice.sent_at else return false
+  has_moved = @requested_date != notice.requested_date
+    and calendar.on_or_after(@requested_date) != notice.date
+  notice.delivery == :delivered
+    and not has_moved
+    and notice.covers_amount(@amount_cents, mandate.tolerance_percent)
+    and notice.date
+      == calendar.first_allowed(@requested_date, time.date(sent_at), mandate.notice_days)
 }
 
-pub fn Collection.cancel(edit self) { @status = :cancelled }
+// Works out an open collection's status, date and next job, after anything about it has changed.
+pub fn Collection.reschedule(
+  edit self,
+  latest: Notice?,
+  mandate: Mandate,
+  calendar: Calendar,
+  now: Moment,
+) {
+  claim if @status == :awaiting_notice {
+    calendar.is_first_allowed(@date, @requested_date, time.date(now), mandate.notice_days)
+  }
+
+  today = time.date(now)
+  if latest is some(notice) and notice.date >= today and @is_covered_by(notice, mandate, calendar) {
+    @status = :noticed
+    @date = notice.date
+    @due_at = notice.date.start_of_day()
+    return
+  }
+
+  @status = :awaiting_notice
+  @date = calendar.first_allowed(@requested_date, today, mandate.notice_days)
+  @due_at = if latest is none {
+    calendar.days_before(@date, mandate.notice_days + spare_days).start_of_day()
+  } else {
+    now  // The payer may have been told something that's no longer true.
+  }
+}
+
+pub fn Collection.cancel(edit self) {
+  @status = :cancelled
+  @due_at = none
+}

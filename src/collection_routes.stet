@@ -11,6 +11,7 @@ import server/verbs { Verbs }
 import ./access { Business }
 import ./collection { Status }
 import ./mandate { Cents }
+import ./notice { Delivery }
 import ./store
 
 pub fn add_routes(edit router: http.Router<Text>) {
@@ -18,6 +19,7 @@ pub fn add_routes(edit router: http.Router<Text>) {
   router.read("GET /collections", list)
   router.query("GET /collections/:id", show)
   router.change("POST /collections/:id/cancel", cancel)
+  router.query("GET /collections/:id/notices", list_notices)
 }
 
 data CollectionView is Json, Row {
@@ -58,4 +60,20 @@ fn cancel(_: Business, edit tx: Tx, id: Int) -> CollectionView {
   mandate_id = view(edit tx, id).mandate_id
   _ = store.update(edit tx, mandate_id, (plan, _, _) => plan.cancel_collection(id))
   view(edit tx, id)
+}
+
+data NoticeView is Row {
+  id: Int,
+  email: Text,
+  amount_cents: Int,
+  date: Date,
+  delivery: Delivery,
+  sent_at: Moment?,
+}
+
+NoticeView is Json { writes_null = true }
+
+fn list_notices(_: Business, edit tx: Tx, id: Int, paging: owned.Wanted<100>) -> Page<NoticeView> {
+  found = view(edit tx, id)
+  tx.page<NoticeView>(store.notices().where("collection_id = {found.id}"), "id", paging.page())
 }

@@ -2,6 +2,7 @@
 import server/db
 import server/db_group
 import server/idempotency_sql
+import server/jobs_sql
 
 pub type Migrations {}
 
@@ -38,6 +39,29 @@ pub Migrations is db.Schema {
           status text not null);
         create index collection_by_mandate on collection (mandate_id, id);
         create index collection_by_status on collection (status, id)
+        """,
+    ),
+    jobs_sql.create_calls_table,
+    db.step(
+      "create_notice",
+      """
+        create table notice (
+          id bigserial primary key,
+          mandate_id bigint not null references mandate,
+          collection_id bigint not null references collection,
+          email text not null,
+          amount_cents bigint not null,
+          date date not null,
+          requested_date date not null,
+          delivery text not null,
+          sent_at timestamptz,
+          check (delivery <> 'delivered' or sent_at is not null));
+        create index notice_by_mandate on notice (mandate_id, id);
+        create index notice_by_collection on notice (collection_id, id);
+        alter table collection
+          add column notice_id bigint references notice deferrable initially deferred,
+          add column due_at timestamptz;
+        create index notice_due on collection (due_at, id) where status = 'awaiting_notice'
         """,
     ),
   ]

@@ -12,6 +12,7 @@ import ./access
 import ./calendar
 import ./collection_routes
 import ./database
+import ./mailing
 import ./mandate_routes
 
 fn add_routes(edit router: http.Router<Text>) {
@@ -30,6 +31,7 @@ fn main() {
   }
 
   business_days = calendar.from_settings()
+  sender = mailing.sender_from_settings()
 
   // Check the settings first, since a migration can't be undone.
   http_config = http.Config { max_body: 65_536 }
@@ -40,6 +42,7 @@ fn main() {
   opened.migrate<database.Migrations>()
 
   cores.each(config.core_count(port), _ => {
+    relay = mailing.relay_from_settings()
     with Db = opened, settings.Given = settings.give(business_days) {
       http.serve(
         host,
@@ -47,7 +50,10 @@ fn main() {
         http_config,
         request => access.sign_in(request, token),
         http.json_errors,
-        add_routes,
+        router => {
+          add_routes(edit router)
+          router.background(() => mailing.run(relay, sender))
+        },
       )
     }
   })

@@ -2,7 +2,10 @@
 import json
 import keys { FakeKeys }
 import server/db { Schema }
-import server/scenarios { Reply, TestClient, anonymous, as_user }
+import server/scenarios {
+  Checkpoint, Reply, TestClient, anonymous, as_user, becomes_true, checkpoint, consistently,
+  last_as_reply, mail_relay_address, move_clock, set_peer, wait,
+}
 import server/test_db
 import ./samples { march }
 
@@ -15,7 +18,14 @@ with Keys, KeyChecks = FakeKeys.with_keys([("DATABASE_URL", "".bytes), ("API_TOK
 
 // A scene begins on Monday, March 1, 2027, just after 09:00.
 fn with_server(scene: fn()) {
-  test_db.run(main, database.Migrations.steps, settings: ["HOLIDAYS=2027-03-26,2027-03-29"], scene)
+  settings: [Str] = [
+    "HOLIDAYS=2027-03-26,2027-03-29",
+    "CREDITOR_NAME=Acme Water",
+    "MAIL_FROM=billing@acme.example",
+    "SMTP={mail_relay_address("smtp")}",
+  ]
+
+  test_db.run(main, database.Migrations.steps, settings: settings, scene)
 }
 
 fn business() -> TestClient {
@@ -40,6 +50,19 @@ fn cancel(id: Int) -> Reply { business().post("/collections/{id}/cancel", "") }
 fn state(id: Int) -> Text {
   shown = business().get("/collections/{id}")
   "{shown.text_at("status")} {shown.text_at("date")}"
+}
+
+fn reaches(id: Int, status: Str, day: Int, limit: Duration = 30s) -> Bool {
+  becomes_true(limit, () => state(id) == "{status} {march(day)}")
+}
+
+// Moves the clock to 09:00 on a day in March.
+fn go_to(day: Int) {
+  move_clock(march(day).start_of_day() + 9h - Moment.from_ms(checkpoint().at))
+}
+
+fn subjects(since: Checkpoint) -> List<Text> {
+  since.outgoing_calls("MAIL").map(sent => sent.header("subject"))
 }
 
 test "a mandate is saved and listed" {
@@ -77,7 +100,9 @@ test "every route needs the token" {
       anonymous(),
       as_user("eve").with_header("authorization", "Bearer a wrong guess"),
     ] {
-      for path in ["/mandates", "/mandates/1", "/collections", "/collections/1"] {
+      for path in [
+        "/mandates", "/mandates/1", "/collections", "/collections/1", "/collections/1/notices",
+      ] {
         expect stranger.get(path).status() == 401
       }
 
@@ -132,5 +157,52 @@ test "collections can be cancelled, and listed by mandate and status" {
       listed = business().get("/collections?{query}")
       expect listed.int_at("items.size") == 1 and listed.int_at("items.0.id") == id
     }
+  })
+}
+
+test "a notice is mailed once, two business days before it has to be" {
+  with_server(() => {
+    since = checkpoint()
+    id = add_collection(add_mandate(), 10_000, 17)
+    go_to(9)
+    expect consistently(3s, () => subjects(since).is_empty())
+
+    go_to(10)
+    expect reaches(id, "noticed", 17)
+    expect consistently(3s, () => subjects(since) == ["Direct debit of EUR 100.00 on 2027-03-17"])
+    letter = last_as_reply(since.outgoing_calls("MAIL ann@example.com"))
+    expect letter.contains("Acme Water will collect EUR 100.00")
+      and letter.contains("up to EUR 2.50")
+
+    listed = business().get("/collections/{id}/notices")
+    expect listed.int_at("items.size") == 1 and listed.text_at("items.0.delivery") == "delivered"
+    expect listed.text_at("items.0.sent_at").starts_with("2027-03-10T09:00")
+  })
+}
+
+test "a notice that the relay held up names the date that's possible once it goes out" {
+  with_server(() => {
+    since = checkpoint()
+    set_peer("smtp", :down)
+    id = add_collection(add_mandate(), 10_000, 4)
+    wait(10s)
+    expect state(id) == "awaiting_notice 2027-03-04"
+    expect business().get("/collections/{id}/notices").int_at("items.size") == 1
+
+    go_to(3)
+    set_peer("smtp", :ok)
+    expect reaches(id, "noticed", 8, 2m)
+    expect subjects(since) == ["Direct debit of EUR 100.00 on 2027-03-08"]
+  })
+}
+
+test "a collection that's cancelled before its notice gets none" {
+  with_server(() => {
+    (since, ann) = (checkpoint(), add_mandate())
+    _ = cancel(add_collection(ann, 100, 17))
+    kept = add_collection(ann, 200, 17)
+    go_to(10)
+    expect reaches(kept, "noticed", 17)
+    expect consistently(3s, () => subjects(since) == ["Direct debit of EUR 2.00 on 2027-03-17"])
   })
 }

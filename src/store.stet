@@ -22,8 +22,21 @@ pub Mandates is row_ids.Table {
 pub type Collections {}
 Collections is tables.Shared { name = "collection" }
 
+pub type Notices {}
+Notices is tables.Shared { name = "notice" }
+
+pub fn notices() -> sql.Rows<Notices> { Notices.rows().read_only() }
 pub fn collections() -> sql.Rows<Collections> { Collections.rows().read_only() }
 pub fn mandates() -> sql.Rows<Mandates> { Mandates.rows().read_only() }
+
+// A collection that a job has work to do on.
+pub data Due is sql.Row { id: Int, mandate_id: Int }
+
+pub fn awaiting_notice() -> sql.Writable<Collections, sql.Everyone> {
+  Collections.rows().where("status = 'awaiting_notice'")
+}
+
+pub fn next_notice_id(edit tx: Tx) -> Int { db_group.next_id(edit tx, "notice (id)") }
 
 // Returns the new mandate's id.
 pub fn add_mandate(edit tx: Tx, new: Mandate) -> Int {
@@ -37,6 +50,7 @@ pub fn add_mandate(edit tx: Tx, new: Mandate) -> Int {
 fn plan_tables(edit plan: Plan, edit group: db_group.Tables) {
   group.required_row("mandate (id)", edit plan.mandate)
   group.rows("collection (mandate_id, id)", edit plan.collections)
+  group.rows("notice (mandate_id, id)", edit plan.notices)
 }
 
 // Loading replaces this, or fails with 404.
