@@ -19,3 +19,6 @@
 - A collection that's requested for a weekend or a holiday falls on the next business day. A date that has passed is refused.
 - A first notice is mailed two business days before it has to be, or at once if that day has passed. A notice that corrects another is mailed at once.
 - A notice that the relay doesn't take is tried until it does, and the collection is deferred as the days pass. After a crash, a payer may get a notice twice.
+- A collection is submitted just after midnight UTC on its date, and tried all that day. From the first try it can't be cancelled or revised, since the bank may have it.
+- If a collection's day passes without the bank getting it, it gets a new notice and is deferred. It isn't charged late.
+- A change to the holidays is applied to a collection when it's next changed or due. If its notice then no longer fits, it gets a new one.

@@ -6,5 +6,6 @@ limits src/main.stet
   may connect to $DATABASE_URL
   may connect to $SMTP
 
+  only src/submitting may use src/bank.Bank.submit
   only src/store may use server/tables
   only src/store may use db.unchecked

@@ -6,9 +6,13 @@ import ./calendar { Calendar }
 import ./mandate { Cents, Mandate }
 import ./notice { Notice }
 
+// An open collection can still be revised or cancelled. One that's `submitting` can't, because the
+// bank may already have it.
 pub table Status  | is_open: Bool {
   awaiting_notice | true
   noticed         | true
+  submitting      | false
+  submitted       | false
   cancelled       | false
 }
 
@@ -37,6 +41,17 @@ fn Collection.is_covered_by(self, notice: Notice, mandate: Mandate, calendar: Ca
     and notice.covers_amount(@amount_cents, mandate.tolerance_percent)
     and notice.date
       == calendar.first_allowed(@requested_date, time.date(sent_at), mandate.notice_days)
+}
+
+// Whether the collection can go to the bank today, given its latest notice.
+pub fn Collection.may_submit(
+  self,
+  latest: Notice?,
+  mandate: Mandate,
+  calendar: Calendar,
+  today: Date,
+) -> Bool {
+  latest is some(notice) and notice.date == today and @is_covered_by(notice, mandate, calendar)
 }
 
 // Works out an open collection's status, date and next job, after anything about it has changed.

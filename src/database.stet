@@ -64,5 +64,17 @@ pub Migrations is db.Schema {
         create index notice_due on collection (due_at, id) where status = 'awaiting_notice'
         """,
     ),
+    db.step(
+      "create_bank_debit",
+      """
+        create table bank_debit (
+          collection_id bigint primary key,
+          amount_cents bigint not null,
+          currency text not null,
+          date date not null,
+          received_at timestamptz not null);
+        create index submission_due on collection (due_at, id) where status in ('noticed', 'submitting')
+        """,
+    ),
   ]
 }

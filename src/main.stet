@@ -9,15 +9,19 @@ import server/config
 import server/db { Db }
 import server/http
 import ./access
+import ./bank { Bank, SimulatedBank }
 import ./calendar
 import ./collection_routes
 import ./database
 import ./mailing
 import ./mandate_routes
+import ./submitting
 
 fn add_routes(edit router: http.Router<Text>) {
   mandate_routes.add_routes(edit router)
   collection_routes.add_routes(edit router)
+  bank.add_routes(edit router)
+  router.background(submitting.run)
   router.health("/healthz", () => true)
 }
 
@@ -43,7 +47,7 @@ fn main() {
 
   cores.each(config.core_count(port), _ => {
     relay = mailing.relay_from_settings()
-    with Db = opened, settings.Given = settings.give(business_days) {
+    with Db = opened, settings.Given = settings.give(business_days), Bank = SimulatedBank {} {
       http.serve(
         host,
         port,

@@ -3,8 +3,8 @@ import json
 import keys { FakeKeys }
 import server/db { Schema }
 import server/scenarios {
-  Checkpoint, Reply, TestClient, anonymous, as_user, becomes_true, checkpoint, consistently,
-  last_as_reply, mail_relay_address, move_clock, set_peer, wait,
+  Checkpoint, Reply, TestClient, anonymous, as_user, becomes_true, checkpoint, consistently, kill,
+  last_as_reply, mail_relay_address, move_clock, set_peer, start, wait,
 }
 import server/test_db
 import ./samples { march }
@@ -65,6 +65,21 @@ fn subjects(since: Checkpoint) -> List<Text> {
   since.outgoing_calls("MAIL").map(sent => sent.header("subject"))
 }
 
+// Returns what the simulated bank has taken, as in "10000 2027-03-04".
+fn debits() -> List<Text> {
+  listed = business().get("/bank/debits")
+  List.filled_by(listed.int_at("items.size"), i => {
+    "{listed.int_at("items.{i}.amount_cents")} {listed.text_at("items.{i}.date")}"
+  })
+}
+
+// Adds a mandate with a collection of EUR 100.00, and waits for its notice.
+fn noticed_collection(day: Int) -> Int {
+  id = add_collection(add_mandate(), 10_000, day)
+  expect reaches(id, "noticed", day)
+  id
+}
+
 test "a mandate is saved and listed" {
   with_server(() => {
     added = business().post("/mandates", anns_mandate)
@@ -102,6 +117,7 @@ test "every route needs the token" {
     ] {
       for path in [
         "/mandates", "/mandates/1", "/collections", "/collections/1", "/collections/1/notices",
+        "/bank/debits",
       ] {
         expect stranger.get(path).status() == 401
       }
@@ -204,5 +220,54 @@ test "a collection that's cancelled before its notice gets none" {
     go_to(10)
     expect reaches(kept, "noticed", 17)
     expect consistently(3s, () => subjects(since) == ["Direct debit of EUR 2.00 on 2027-03-17"])
+  })
+}
+
+test "a collection is submitted on its day, and can't be cancelled after that" {
+  with_server(() => {
+    id = noticed_collection(4)
+    go_to(3)
+    expect consistently(3s, () => debits().is_empty())
+
+    go_to(4)
+    expect reaches(id, "submitted", 4)
+    expect debits() == ["10000 2027-03-04"]
+    expect cancel(id).status() == 409
+  })
+}
+
+test "a collection that's cancelled once its job is due isn't submitted" {
+  with_server(() => {
+    (id, kept) = (noticed_collection(4), noticed_collection(4))
+    go_to(4)
+    expect cancel(id).status() == 200
+    expect reaches(kept, "submitted", 4)
+    expect consistently(3s, () => debits().size == 1 and state(id) == "cancelled 2027-03-04")
+  })
+}
+
+test "a collection whose day the service missed gets a new notice, and is deferred" {
+  with_server(() => {
+    id = noticed_collection(4)
+    since = checkpoint()
+    kill()
+    go_to(5)
+    start([])
+    expect reaches(id, "noticed", 10)
+    expect subjects(since) == ["Direct debit of EUR 100.00 on 2027-03-10"] and debits().is_empty()
+
+    go_to(10)
+    expect reaches(id, "submitted", 10)
+    expect debits() == ["10000 2027-03-10"]
+  })
+}
+
+test "a holiday that's added after a notice, and leaves it too short, defers the collection" {
+  with_server(() => {
+    id = noticed_collection(4)
+    kill()
+    start(["HOLIDAYS=2027-03-02"])
+    go_to(4)
+    expect reaches(id, "noticed", 9) and debits().is_empty()
   })
 }

@@ -5,7 +5,7 @@ import maps
 import time { Date }
 import ./calendar { Calendar }
 import ./collection { Collection }
-import ./mandate { Cents, Mandate }
+import ./mandate { Cents, Currency, Mandate }
 import ./notice { Notice }
 
 pub data Plan {
@@ -19,14 +19,17 @@ const max_collections = 2_000
 
 fn Plan.collection(self, id: Int) -> Collection { @collections.get(id) else fail error.not_found() }
 
-fn Plan.latest_notice(self, of: Collection) -> Notice? {
-  @notices.get(try of.notice_id) else panic("a collection's notice is in the same plan")
+fn Plan.latest_notice(self, id: Int) -> Notice? {
+  latest =
+    @notices.get(try @collection(id).notice_id) else panic("a collection's notice is in its plan")
+  if latest.collection_id != id { panic("a collection's notice is its own") }
+  latest
 }
 
 fn Plan.reschedule(edit self, id: Int, calendar: Calendar, now: Moment) {
   var found = @collection(id)
   if not found.status.is_open { return }
-  found.reschedule(@latest_notice(found), @mandate, calendar, now)
+  found.reschedule(@latest_notice(id), @mandate, calendar, now)
   @collections[id] = found
 }
 
@@ -37,6 +40,10 @@ fn refuse_past(date: Date, now: Moment) {
   if date < time.date(now) {
     fail error.new(422, "That date has passed.", code: "date_passed")
   }
+}
+
+fn with_the_bank() -> error.Error {
+  error.conflict("That collection has gone to the bank.", code: "with_the_bank")
 }
 
 pub fn Plan.add_collection(
@@ -60,7 +67,9 @@ pub fn Plan.cancel_collection(edit self, id: Int) {
   claim if succeeds { @collections.get(id)?.status == :cancelled }
 
   edit found = @collections.get(id) else fail error.not_found()
-  if found.status != :cancelled { found.cancel() }
+  if found.status == :cancelled { return }
+  if not found.status.is_open { fail with_the_bank() }
+  found.cancel()
 }
 
 // ## Notices
@@ -134,5 +143,96 @@ pub fn Plan.record_delivery(
   }
 
   id = sent.collection_id
+  @reschedule(id, calendar, now)
+}
+
+// ## Submission
+
+// Only `begin_submission` makes one, so the bank can't be sent anything else.
+pub type Debit {
+  pub readonly collection_id: Int,
+  pub readonly amount_cents: Cents,
+  pub readonly currency: Currency,
+  pub readonly date: Date,
+}
+
+pub type BankCall = submit(Debit) | look_up(collection_id: Int)
+
+// Whether the payer has been told, in time, that about this much will be collected on this date.
+pub spec fn Plan.has_announced(
+  self,
+  id: Int,
+  amount_cents: Int,
+  date: Date,
+  calendar: Calendar,
+) -> Bool {
+  @collections.get(id) is some(charged)
+    and charged.notice_id is some(notice_id)
+    and @notices.get(notice_id) is some(told)
+    and told.collection_id == id
+    and told.delivery == :delivered
+    and told.sent_at is some(sent_at)
+    and calendar.allows(date.day_number(), time.date(sent_at), @mandate.notice_days)
+    and told.date == date
+    and (amount_cents - told.amount_cents).abs()
+      <= told.amount_cents * @mandate.tolerance_percent.units / 10_000
+}
+
+// How long after its day a debit that was sent just before midnight may still be on its way.
+const settling_time = 10m
+
+// Returns what to ask of the bank now, if anything. Every try comes through here, so a repeat has
+// to meet the same rules as the first.
+pub fn Plan.begin_submission(edit self, id: Int, calendar: Calendar, now: Moment) -> BankCall? {
+  claim if succeeds and result is some(:submit(debit)) {
+    debit.collection_id == id
+      and debit.date == time.date(now)
+      and debit.currency == @mandate.currency
+      and (old self).has_announced(id, debit.amount_cents, debit.date, calendar)
+  }
+
+  // It's for the collection's amount, and never for one that's been cancelled or already collected.
+  // From here on, it can't be cancelled or revised.
+  claim if succeeds and result is some(:submit(debit)) {
+    (old self).collections.get(id) is some(was)
+      and was.status != :cancelled
+      and was.status != :submitted
+      and was.amount_cents == debit.amount_cents
+      and was.requested_date <= debit.date
+      and @collections.get(id)?.status == :submitting
+  }
+
+  @reschedule(id, calendar, now)
+  latest = @latest_notice(id)
+  edit found = @collections.get(id) else fail error.not_found()
+  if found.status != :noticed and found.status != :submitting { return none }
+
+  today = time.date(now)
+  if found.may_submit(latest, @mandate, calendar, today) {
+    found.status = :submitting
+    return :submit(Debit {
+      collection_id: id,
+      amount_cents: found.amount_cents,
+      currency: @mandate.currency,
+      date: today,
+    })
+  }
+
+  if found.status == :noticed { return none }  // Its day is still to come.
+
+  // An earlier try ended in doubt, and it mustn't be repeated. The bank can settle that once the
+  // day is over.
+  settled_at = found.date.start_of_day() + 24h + settling_time
+  if now >= settled_at { return :look_up(id) }
+  found.due_at = settled_at
+  none
+}
+
+// If the bank never got the debit, its date has passed, so it needs a new notice.
+pub fn Plan.end_submission(edit self, id: Int, bank_has_it: Bool, calendar: Calendar, now: Moment) {
+  edit found = @collections.get(id) else fail error.not_found()
+  if found.status != :submitting { fail error.other("only its own job ends a submission") }
+  found.status = if bank_has_it { :submitted } else { :awaiting_notice }
+  found.due_at = none
   @reschedule(id, calendar, now)
 }

@@ -2,6 +2,7 @@
 import error
 import settings
 import sql
+import time
 import server/db { Tx }
 import server/db_group
 import server/row
@@ -34,6 +35,10 @@ pub data Due is sql.Row { id: Int, mandate_id: Int }
 
 pub fn awaiting_notice() -> sql.Writable<Collections, sql.Everyone> {
   Collections.rows().where("status = 'awaiting_notice'")
+}
+
+pub fn awaiting_bank() -> sql.Writable<Collections, sql.Everyone> {
+  Collections.rows().where("status in ('noticed', 'submitting')")
 }
 
 pub fn next_notice_id(edit tx: Tx) -> Int { db_group.next_id(edit tx, "notice (id)") }
@@ -73,10 +78,34 @@ fn keep_rules<T: Owned>(
   now: Moment,
   change: pure fn(edit Plan, Calendar, Moment) -> T fails error.Error,
 ) -> T {
-  // A cancelled collection never changes again.
+  // A collection that's been cancelled or submitted never changes again.
   claim every id: Int {
-    if succeeds and (old plan).collections.get(id) is some(was) and was.status == :cancelled {
+    if succeeds
+        and (old plan).collections.get(id) is some(was)
+        and was.status is :cancelled | :submitted {
       plan.collections.get(id) == some(was)
+    }
+  }
+
+  // A collection goes to the bank only on a day, and for an amount, that has been announced.
+  claim every id: Int {
+    if succeeds
+        and plan.collections.get(id) is some(charged)
+        and charged.status == :submitting
+        and (old plan).collections.get(id)?.status != :submitting {
+      charged.date == time.date(now)
+        and plan.has_announced(id, charged.amount_cents, charged.date, calendar)
+    }
+  }
+
+  // While the bank may have it, it keeps its amount, and it's only marked as submitted from there.
+  claim every id: Int {
+    if succeeds
+        and plan.collections.get(id) is some(charged)
+        and charged.status is :submitting | :submitted {
+      (old plan).collections.get(id) is some(was)
+        and charged.amount_cents == was.amount_cents
+        and (was.status is :submitting | :submitted or charged.status == :submitting)
     }
   }
 

@@ -1,0 +1,55 @@
+// The job that submits each collection to the bank on its day.
+import error
+import server/db { Tx }
+import server/jobs
+import server/jobs_sql
+import ./bank { Bank }
+import ./plan { BankCall }
+import ./store { Due }
+
+pub fn run() {
+  jobs_sql.run_due(
+    "submissions",
+    store.awaiting_bank,
+    "due_at",
+    once_per: "id",
+    begin,
+    job => call_bank(job.value),
+    save,
+    jobs.Options { waits: jobs.doubling(1s, 1m), max_concurrent: 8 },
+  )
+}
+
+// This commits before the bank is called, so a cancellation comes either first or too late.
+fn begin(edit tx: Tx, due: Due, _was_cut_short: Bool) -> BankCall? {
+  (call, _) = store.update(edit tx, due.mandate_id, (plan, calendar, now) => {
+    plan.begin_submission(due.id, calendar, now)
+  })
+
+  call
+}
+
+// Returns whether the bank has the debit. If that's in doubt it fails, and the job begins again.
+fn call_bank(call: BankCall) -> Bool {
+  match call {
+    :submit(debit) => match Bank.submit(debit) {
+      :accepted | :cut_short(:accepted) => true
+
+      // An earlier try may have gone through, so this doesn't show that the bank lacks it.
+      :wrong_day => fail error.unavailable("the bank is on another day")
+      else => fail error.unavailable("the bank didn't confirm a debit")
+    }
+    :look_up(collection_id) => match Bank.look_up(collection_id) {
+      :found => true
+      :missing => false
+      else => fail error.unavailable("the bank didn't say whether it has a debit")
+    }
+  }
+}
+
+fn save(edit tx: Tx, found: Due?, bank_has_it: Bool) {
+  due = found else panic("collections are never deleted")
+  _ = store.update(edit tx, due.mandate_id, (plan, calendar, now) => {
+    plan.end_submission(due.id, bank_has_it, calendar, now)
+  })
+}
