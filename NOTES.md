@@ -22,3 +22,4 @@
 - A collection is submitted just after midnight UTC on its date, and tried all that day. From the first try it can't be cancelled or revised, since the bank may have it.
 - If a collection's day passes without the bank getting it, it gets a new notice and is deferred. It isn't charged late.
 - A change to the holidays is applied to a collection when it's next changed or due. If its notice then no longer fits, it gets a new one.
+- Only a collection's latest notice counts, and drift is measured from that. Moving a collection to the date that this notice already names needs no other.

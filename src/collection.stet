@@ -66,6 +66,12 @@ pub fn Collection.reschedule(
     calendar.is_first_allowed(@date, @requested_date, time.date(now), mandate.notice_days)
   }
 
+  claim if @status == :noticed {
+    latest is some(notice)
+      and notice.sent_at is some(sent_at)
+      and calendar.is_first_allowed(@date, @requested_date, time.date(sent_at), mandate.notice_days)
+  }
+
   today = time.date(now)
   if latest is some(notice) and notice.date >= today and @is_covered_by(notice, mandate, calendar) {
     @status = :noticed

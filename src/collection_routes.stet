@@ -18,6 +18,7 @@ pub fn add_routes(edit router: http.Router<Text>) {
   router.change("POST /mandates/:mandate_id/collections", add)
   router.read("GET /collections", list)
   router.query("GET /collections/:id", show)
+  router.change("PATCH /collections/:id", revise)
   router.change("POST /collections/:id/cancel", cancel)
   router.query("GET /collections/:id/notices", list_notices)
 }
@@ -55,6 +56,18 @@ fn list(_: Business, filter: Filter, paging: owned.Wanted<100>) -> Page<Collecti
 }
 
 fn show(_: Business, edit tx: Tx, id: Int) -> CollectionView { view(edit tx, id) }
+
+data Revision { amount_cents: Cents? = none, requested_date: Date? = none }
+Revision is Json { null_is_none = false }
+
+fn revise(_: Business, edit tx: Tx, id: Int, revision: Revision) -> CollectionView {
+  mandate_id = view(edit tx, id).mandate_id
+  _ = store.update(edit tx, mandate_id, (plan, calendar, now) => {
+    plan.revise_collection(id, revision.amount_cents, revision.requested_date, calendar, now)
+  })
+
+  view(edit tx, id)
+}
 
 fn cancel(_: Business, edit tx: Tx, id: Int) -> CollectionView {
   mandate_id = view(edit tx, id).mandate_id

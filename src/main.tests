@@ -44,6 +44,10 @@ fn add_collection(mandate_id: Int, amount_cents: Int, day: Int) -> Int {
   business().post("/mandates/{mandate_id}/collections", terms(amount_cents, day)).int_at("id")
 }
 
+fn revise(id: Int, amount_cents: Int, day: Int) -> Reply {
+  business().patch("/collections/{id}", terms(amount_cents, day))
+}
+
 fn cancel(id: Int) -> Reply { business().post("/collections/{id}/cancel", "") }
 
 // Returns a collection's status and date, as in "cancelled 2027-03-04".
@@ -122,6 +126,7 @@ test "every route needs the token" {
         expect stranger.get(path).status() == 401
       }
 
+      expect stranger.patch("/collections/1", "\{}").status() == 401
       for path in ["/mandates", "/mandates/1/collections", "/collections/1/cancel"] {
         expect stranger.post(path, "\{}").status() == 401
       }
@@ -269,5 +274,75 @@ test "a holiday that's added after a notice, and leaves it too short, defers the
     start(["HOLIDAYS=2027-03-02"])
     go_to(4)
     expect reaches(id, "noticed", 9) and debits().is_empty()
+  })
+}
+
+test "an amount that stays within tolerance is charged with no new notice" {
+  with_server(() => {
+    id = noticed_collection(4)
+    since = checkpoint()
+    go_to(3)
+    expect business().patch("/collections/{id}", `{"amount_cents":10250}`).text_at("status")
+      == "noticed"
+    go_to(4)
+    expect reaches(id, "submitted", 4)
+    expect debits() == ["10250 2027-03-04"] and subjects(since).is_empty()
+  })
+}
+
+test "an amount that drifts a cent further gets a new notice, and is deferred" {
+  with_server(() => {
+    id = noticed_collection(4)
+    since = checkpoint()
+    go_to(3)
+    expect revise(id, 10_251, 4).text_at("date") == "2027-03-08"
+    expect reaches(id, "noticed", 8)
+    expect subjects(since) == ["Direct debit of EUR 102.51 on 2027-03-08"]
+
+    go_to(4)
+    expect consistently(3s, () => debits().is_empty())
+    go_to(8)
+    expect reaches(id, "submitted", 8) and debits() == ["10251 2027-03-08"]
+  })
+}
+
+test "a date that moves earlier gets a new notice, and is deferred only if it has to be" {
+  with_server(() => {
+    id = noticed_collection(8)
+    since = checkpoint()
+    expect business().patch("/collections/{id}", `{"requested_date":"2027-03-05"}`).status() == 200
+    expect reaches(id, "noticed", 5)
+    expect revise(id, 10_000, 2).status() == 200
+    expect reaches(id, "noticed", 4)
+    expect subjects(since)
+      == ["Direct debit of EUR 100.00 on 2027-03-05", "Direct debit of EUR 100.00 on 2027-03-04"]
+  })
+}
+
+test "a revision while the relay has the mail leads to a second notice" {
+  with_server(() => {
+    since = checkpoint()
+    set_peer("smtp", :slow(5s))
+    id = add_collection(add_mandate(), 10_000, 4)
+    wait(2s)
+    expect business().get("/collections/{id}/notices").text_at("items.0.delivery") == "unconfirmed"
+    expect revise(id, 20_000, 4).status() == 200
+    expect reaches(id, "noticed", 4, 2m)
+    expect subjects(since)
+      == ["Direct debit of EUR 100.00 on 2027-03-04", "Direct debit of EUR 200.00 on 2027-03-04"]
+  })
+}
+
+test "a collection that has ended can't be revised, and none can move into the past" {
+  with_server(() => {
+    (submitted, cancelled, open) =
+      (noticed_collection(4), noticed_collection(4), noticed_collection(8))
+    _ = cancel(cancelled)
+    go_to(4)
+    expect reaches(submitted, "submitted", 4)
+    expect revise(submitted, 1, 10).status() == 409 and revise(cancelled, 1, 10).status() == 409
+    expect revise(open, 1, 3).status() == 422 and revise(99, 1, 10).status() == 404
+    expect business().patch("/collections/{open}", `{"amount_cents":null}`).status() == 400
+    expect state(open) == "noticed 2027-03-08"
   })
 }

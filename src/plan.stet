@@ -63,6 +63,32 @@ pub fn Plan.add_collection(
   maps.add(edit @collections, added)
 }
 
+// Changes a collection's amount, its date or both. If its notice no longer covers it, another is
+// due at once, and it's deferred as far as that one needs.
+pub fn Plan.revise_collection(
+  edit self,
+  id: Int,
+  amount_cents: Cents?,
+  date: Date?,
+  calendar: Calendar,
+  now: Moment,
+) {
+  edit found = @collections.get(id) else fail error.not_found()
+  if found.status == :cancelled {
+    fail error.conflict("That collection has been cancelled.", code: "cancelled")
+  }
+
+  if not found.status.is_open { fail with_the_bank() }
+
+  if date is some(moved) and moved != found.requested_date {
+    refuse_past(moved, now)
+    found.requested_date = moved
+  }
+
+  if amount_cents is some(revised) { found.amount_cents = revised }
+  @reschedule(id, calendar, now)
+}
+
 pub fn Plan.cancel_collection(edit self, id: Int) {
   claim if succeeds { @collections.get(id)?.status == :cancelled }
 

@@ -1,0 +1,110 @@
+import ./samples { march }
+
+fn weekdays() -> Calendar { Calendar([]) }
+fn morning(day: Int) -> Moment { march(day).start_of_day() + 9h }
+
+// Ann has three days' notice and a tolerance of 2.5%. Her collection has the id 1.
+fn anns_plan(amount_cents: Cents, day: Int) -> Plan {
+  mandate = Mandate {
+    payer_name: "Ann",
+    email: "ann@example.com",
+    currency: "EUR",
+    notice_days: 3,
+    tolerance_percent: 2.5,
+  }
+
+  only = Collection { amount_cents, requested_date: march(day), date: march(day) }
+  Plan { mandate, collections: Map.of_pairs([(1, only)]) }
+}
+
+fn Plan.draft(edit self, now: Moment) -> Int {
+  new_id = @notices.size + 1
+  (@draft_notice(1, new_id, weekdays(), now) else panic("no notice is needed")).notice_id
+}
+
+fn Plan.notify(edit self, day: Int) {
+  notice_id = @draft(morning(day))
+  @record_delivery(notice_id, morning(day), weekdays(), morning(day))
+}
+
+fn Plan.revise(edit self, amount_cents: Cents, day: Int, today: Int) {
+  @revise_collection(1, amount_cents, march(day), weekdays(), morning(today))
+}
+
+fn Plan.stands(self, status: collection.Status, day: Int) -> Bool {
+  @collection(1).status == status and @collection(1).date == march(day)
+}
+
+test "the tolerance is rounded down, and applies both ways" {
+  var plan = anns_plan(1_999, 4)
+  plan.notify(1)
+  (amount_cents, is_covered) = each((1_949, false), (1_950, true), (2_048, true), (2_049, false))
+  plan.revise(amount_cents, 4, today: 2)
+  expect if is_covered { plan.stands(:noticed, 4) } else { plan.stands(:awaiting_notice, 5) }
+}
+
+test "small drifts add up" {
+  var plan = anns_plan(10_000, 4)
+  plan.notify(1)
+  plan.revise(10_200, 4, today: 1)
+  expect plan.stands(:noticed, 4)
+  plan.revise(10_400, 4, today: 1)
+  expect plan.stands(:awaiting_notice, 4)
+}
+
+test "a revision that's undone before anyone is told changes nothing" {
+  var plan = anns_plan(10_000, 4)
+  plan.notify(1)
+  plan.revise(20_000, 9, today: 3)
+  plan.revise(10_000, 4, today: 3)
+  expect plan.stands(:noticed, 4)
+}
+
+test "a notice that's been replaced no longer counts, even if the new one is in doubt" {
+  var plan = anns_plan(10_000, 4)
+  plan.notify(1)
+  plan.revise(5_000, 4, today: 3)
+  _ = plan.draft(morning(3))
+  plan.revise(10_000, 4, today: 3)
+  expect plan.stands(:awaiting_notice, 8)
+}
+
+test "a move either way needs a new notice at once, with the whole period" {
+  var plan = anns_plan(10_000, 4)
+  plan.notify(1)
+  (requested, expected) = each((3, 8), (5, 8), (31, 31))
+  plan.revise(10_000, requested, today: 3)
+  expect plan.stands(:awaiting_notice, expected) and plan.collection(1).due_at == morning(3)
+}
+
+test "a deferred collection keeps its notice if its old date is repeated or set to the new one" {
+  var plan = anns_plan(10_000, 1)
+  plan.notify(1)
+  plan.revise(10_001, each(1, 4), today: 3)
+  expect plan.stands(:noticed, 4)
+}
+
+test "a notice that the relay accepts after midnight is a day too late" {
+  var plan = anns_plan(10_000, 4)
+  midnight = march(2).start_of_day()
+  notice_id = plan.draft(midnight - 1s)
+  plan.record_delivery(notice_id, midnight, weekdays(), midnight)
+  expect plan.stands(:awaiting_notice, 5)
+}
+
+test "a debit that's in doubt is repeated on its day, and only looked up after that" {
+  var plan = anns_plan(10_000, 4)
+  plan.notify(1)
+  expect plan.begin_submission(1, weekdays(), morning(3)) is none
+  for _ in 0..2 {
+    expect plan.begin_submission(1, weekdays(), morning(4)) is some(:submit(_))
+  }
+
+  expect plan.cancel_collection(1) fails error.Error { status: 409, .. }
+  expect plan.begin_submission(1, weekdays(), march(5).start_of_day()) is none
+  expect plan.begin_submission(1, weekdays(), morning(5)) is some(:look_up(1))
+
+  bank_has_it = each(true, false)
+  plan.end_submission(1, bank_has_it, weekdays(), morning(5))
+  expect if bank_has_it { plan.stands(:submitted, 4) } else { plan.stands(:awaiting_notice, 10) }
+}
