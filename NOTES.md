@@ -23,3 +23,6 @@
 - If a collection's day passes without the bank getting it, it gets a new notice and is deferred. It isn't charged late.
 - A change to the holidays is applied to a collection when it's next changed or due. If its notice then no longer fits, it gets a new one.
 - Only a collection's latest notice counts, and drift is measured from that. Moving a collection to the date that this notice already names needs no other.
+- A bounce, or the relay's refusal of an address, holds the collection until the mandate's address is set again, even to the same one. A held collection's `date` is out of date until then.
+- A new address doesn't undo a notice that was delivered to the old one. To have that sent again, report it as bounced.
+- A mandate's notice period, tolerance and currency never change. Other terms need a new mandate.

@@ -11,6 +11,7 @@ import ./notice { Notice }
 pub table Status  | is_open: Bool {
   awaiting_notice | true
   noticed         | true
+  held            | true  // Its notice bounced, and it waits for the address to be set again.
   submitting      | false
   submitted       | false
   cancelled       | false
@@ -80,8 +81,14 @@ pub fn Collection.reschedule(
     return
   }
 
-  @status = :awaiting_notice
   @date = calendar.first_allowed(@requested_date, today, mandate.notice_days)
+  if latest is some(notice) and notice.delivery == :bounced and notice.email == mandate.email {
+    @status = :held
+    @due_at = none
+    return
+  }
+
+  @status = :awaiting_notice
   @due_at = if latest is none {
     calendar.days_before(@date, mandate.notice_days + spare_days).start_of_day()
   } else {

@@ -1,4 +1,4 @@
-// The routes for collections.
+// The routes for collections and their notices.
 import error
 import json { Json }
 import maps
@@ -21,6 +21,7 @@ pub fn add_routes(edit router: http.Router<Text>) {
   router.change("PATCH /collections/:id", revise)
   router.change("POST /collections/:id/cancel", cancel)
   router.query("GET /collections/:id/notices", list_notices)
+  router.change("POST /notices/:id/bounce", report_bounce)
 }
 
 data CollectionView is Json, Row {
@@ -89,4 +90,17 @@ NoticeView is Json { writes_null = true }
 fn list_notices(_: Business, edit tx: Tx, id: Int, paging: owned.Wanted<100>) -> Page<NoticeView> {
   found = view(edit tx, id)
   tx.page<NoticeView>(store.notices().where("collection_id = {found.id}"), "id", paging.page())
+}
+
+data NoticeOwner is Row { id: Int, mandate_id: Int, collection_id: Int }
+
+// Replies with the notice's collection, which shows whether the bounce came in time to hold it.
+fn report_bounce(_: Business, edit tx: Tx, id: Int) -> CollectionView {
+  owner = error.found(tx.find<NoticeOwner>(store.notices(), id))
+  _ = store.update(
+    edit tx,
+    owner.mandate_id,
+    (plan, calendar, now) => plan.record_bounce(id, calendar, now),
+  )
+  view(edit tx, owner.collection_id)
 }

@@ -47,20 +47,24 @@ fn begin(edit tx: Tx, due: Due, _was_cut_short: Bool) -> Letter? {
   letter
 }
 
-data Accepted { notice_id: Int, at: Moment }
+type Outcome = accepted(notice_id: Int, at: Moment) | refused(notice_id: Int)
 
-fn send(relay: mail.Relay, sender: smtp.Mailbox, letter: Letter) -> Accepted {
+// Fails if another try may do better.
+fn send(relay: mail.Relay, sender: smtp.Mailbox, letter: Letter) -> Outcome {
   // A mailbox can hide a second copy by this key. It has the terms as well as the id, since an id
   // is used again after a backup is restored.
   key = "notice-{letter.notice_id}-{letter.notice.date}-{letter.notice.amount_cents}"
-  jobs.require_sent(mail.try_send_smtp(relay, key, compose(sender, letter)))
-  Accepted { notice_id: letter.notice_id, at: Clock.now() }
+  verdict = mail.try_send_smtp(relay, key, compose(sender, letter))
+  if verdict is :give_up(_, _) { return :refused(letter.notice_id) }
+  jobs.require_sent(verdict)
+  :accepted(letter.notice_id, Clock.now())
 }
 
-fn save(edit tx: Tx, found: Due?, accepted: Accepted) {
+fn save(edit tx: Tx, found: Due?, outcome: Outcome) {
   due = found else panic("collections are never deleted")
-  _ = store.update(edit tx, due.mandate_id, (plan, calendar, now) => {
-    plan.record_delivery(accepted.notice_id, accepted.at, calendar, now)
+  _ = store.update(edit tx, due.mandate_id, (plan, calendar, now) => match outcome {
+    :accepted(notice_id, at) => plan.record_delivery(notice_id, at, calendar, now)
+    :refused(notice_id) => plan.record_bounce(notice_id, calendar, now)
   })
 }
 

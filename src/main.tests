@@ -48,6 +48,12 @@ fn revise(id: Int, amount_cents: Int, day: Int) -> Reply {
   business().patch("/collections/{id}", terms(amount_cents, day))
 }
 
+fn bounce(notice_id: Int) -> Reply { business().post("/notices/{notice_id}/bounce", "") }
+
+fn set_email(mandate_id: Int, email: Str) -> Reply {
+  business().put("/mandates/{mandate_id}/email", json.object().put("email", email).finish())
+}
+
 fn cancel(id: Int) -> Reply { business().post("/collections/{id}/cancel", "") }
 
 // Returns a collection's status and date, as in "cancelled 2027-03-04".
@@ -126,8 +132,11 @@ test "every route needs the token" {
         expect stranger.get(path).status() == 401
       }
 
+      expect stranger.put("/mandates/1/email", "\{}").status() == 401
       expect stranger.patch("/collections/1", "\{}").status() == 401
-      for path in ["/mandates", "/mandates/1/collections", "/collections/1/cancel"] {
+      for path in [
+        "/mandates", "/mandates/1/collections", "/collections/1/cancel", "/notices/1/bounce",
+      ] {
         expect stranger.post(path, "\{}").status() == 401
       }
     }
@@ -344,5 +353,34 @@ test "a collection that has ended can't be revised, and none can move into the p
     expect revise(open, 1, 3).status() == 422 and revise(99, 1, 10).status() == 404
     expect business().patch("/collections/{open}", `{"amount_cents":null}`).status() == 400
     expect state(open) == "noticed 2027-03-08"
+  })
+}
+
+test "a bounce holds the collection until the address is corrected" {
+  with_server(() => {
+    id = noticed_collection(4)
+    since = checkpoint()
+    expect bounce(1).text_at("status") == "held" and bounce(99).status() == 404
+    go_to(4)
+    expect consistently(3s, () => debits().is_empty() and subjects(since).is_empty())
+
+    expect set_email(1, "ann").status() == 400 and set_email(99, "a@example.org").status() == 404
+    expect set_email(1, "ann@example.org").text_at("email") == "ann@example.org"
+    expect reaches(id, "noticed", 9) and since.outgoing_calls("MAIL ann@example.org").size == 1
+    go_to(9)
+    expect reaches(id, "submitted", 9) and debits() == ["10000 2027-03-09"]
+  })
+}
+
+test "a notice that the relay refuses has bounced, and can be sent to the same address again" {
+  with_server(() => {
+    set_peer("smtp", :status(550))
+    id = add_collection(add_mandate(), 10_000, 4)
+    expect reaches(id, "held", 4)
+    expect business().get("/collections/{id}/notices").text_at("items.0.delivery") == "bounced"
+
+    set_peer("smtp", :ok)
+    expect set_email(1, "ann@example.com").status() == 200
+    expect reaches(id, "noticed", 4)
   })
 }

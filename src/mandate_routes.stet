@@ -15,6 +15,7 @@ pub fn add_routes(edit router: http.Router<Text>) {
   router.change("POST /mandates", add)
   router.read("GET /mandates", list)
   router.query("GET /mandates/:id", show)
+  router.change("PUT /mandates/:id/email", set_email)
 }
 
 data NewMandate is Json {
@@ -57,3 +58,10 @@ fn list(_: Business, paging: owned.Wanted<100>) -> Page<MandateView> {
 }
 
 fn show(_: Business, edit tx: Tx, id: Int) -> MandateView { view(edit tx, id) }
+
+data NewEmail is Json { email: Email }
+
+fn set_email(_: Business, edit tx: Tx, id: Int, new: NewEmail) -> MandateView {
+  _ = store.update(edit tx, id, (plan, calendar, now) => plan.set_email(new.email, calendar, now))
+  view(edit tx, id)
+}

@@ -5,7 +5,7 @@ import time { Date }
 import ./mandate { Cents, Email, Percent }
 
 // A notice is saved before it's mailed, so one that's unconfirmed may or may not have gone out.
-pub type Delivery = unconfirmed | delivered
+pub type Delivery = unconfirmed | delivered | bounced
 pub Delivery is Json, Row
 
 pub data Notice is Row {

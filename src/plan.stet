@@ -5,7 +5,7 @@ import maps
 import time { Date }
 import ./calendar { Calendar }
 import ./collection { Collection }
-import ./mandate { Cents, Currency, Mandate }
+import ./mandate { Cents, Currency, Email, Mandate }
 import ./notice { Notice }
 
 pub data Plan {
@@ -98,6 +98,17 @@ pub fn Plan.cancel_collection(edit self, id: Int) {
   found.cancel()
 }
 
+// Sets the address for later notices, and releases the collections that a bounce had held. The same
+// address releases them too, as when a full mailbox has been emptied.
+pub fn Plan.set_email(edit self, take email: Email, calendar: Calendar, now: Moment) {
+  @mandate.email = email
+  for _, edit waiting in @collections {
+    if waiting.status != :held { continue }
+    waiting.notice_id = none
+    waiting.reschedule(none, @mandate, calendar, now)
+  }
+}
+
 // ## Notices
 
 // All that's needed to mail a notice.
@@ -168,6 +179,16 @@ pub fn Plan.record_delivery(
     sent.sent_at = sent_at
   }
 
+  id = sent.collection_id
+  @reschedule(id, calendar, now)
+}
+
+// A bounce is final, even if it's reported before the relay's acceptance has been recorded.
+pub fn Plan.record_bounce(edit self, notice_id: Int, calendar: Calendar, now: Moment) {
+  claim if succeeds { @notices.get(notice_id)?.delivery == :bounced }
+
+  edit sent = @notices.get(notice_id) else fail error.not_found()
+  sent.delivery = :bounced
   id = sent.collection_id
   @reschedule(id, calendar, now)
 }

@@ -108,3 +108,40 @@ test "a debit that's in doubt is repeated on its day, and only looked up after t
   plan.end_submission(1, bank_has_it, weekdays(), morning(5))
   expect if bank_has_it { plan.stands(:submitted, 4) } else { plan.stands(:awaiting_notice, 10) }
 }
+
+test "a bounce that overtakes the relay's answer still holds the collection" {
+  var plan = anns_plan(10_000, 4)
+  notice_id = plan.draft(morning(1))
+  plan.record_bounce(notice_id, weekdays(), morning(1))
+  plan.record_delivery(notice_id, morning(1), weekdays(), morning(1))
+  plan.revise(20_000, 4, today: 1)
+  expect plan.stands(:held, 4) and plan.begin_submission(1, weekdays(), morning(4)) is none
+}
+
+test "a bounce from an address that's been replaced leads straight to a new notice" {
+  var plan = anns_plan(10_000, 4)
+  plan.notify(1)
+  plan.set_email("ann@example.org", weekdays(), morning(2))
+  expect plan.stands(:noticed, 4)
+  plan.record_bounce(1, weekdays(), morning(2))
+  expect plan.stands(:awaiting_notice, 5)
+}
+
+test "a bounce of a notice that's been replaced changes nothing" {
+  var plan = anns_plan(10_000, 4)
+  plan.notify(1)
+  plan.revise(20_000, 4, today: 1)
+  plan.notify(1)
+  plan.record_bounce(1, weekdays(), morning(2))
+  expect plan.stands(:noticed, 4)
+}
+
+test "a bounce stops the repeats of a debit that's in doubt" {
+  var plan = anns_plan(10_000, 4)
+  plan.notify(1)
+  expect plan.begin_submission(1, weekdays(), morning(4)) is some(:submit(_))
+  plan.record_bounce(1, weekdays(), morning(4))
+  expect plan.begin_submission(1, weekdays(), morning(4)) is none
+  plan.end_submission(1, false, weekdays(), morning(5))
+  expect plan.stands(:held, 10)
+}

@@ -109,6 +109,23 @@ fn keep_rules<T: Owned>(
     }
   }
 
+  // The terms that a notice is judged by never change.
+  claim if succeeds {
+    plan.mandate.notice_days == (old plan).mandate.notice_days
+      and plan.mandate.tolerance_percent == (old plan).mandate.tolerance_percent
+      and plan.mandate.currency == (old plan).mandate.currency
+  }
+
+  // Nor does what a notice said, and one that has bounced never counts as delivered again.
+  claim every id: Int {
+    if succeeds and (old plan).notices.get(id) is some(was) {
+      plan.notices.get(id) is some(kept)
+        and kept.amount_cents == was.amount_cents
+        and kept.date == was.date
+        and (was.delivery != :bounced or kept.delivery == :bounced)
+    }
+  }
+
   change(edit plan, calendar, now)
 }
 
