@@ -26,3 +26,4 @@
 - A bounce, or the relay's refusal of an address, holds the collection until the mandate's address is set again, even to the same one. A held collection's `date` is out of date until then.
 - A new address doesn't undo a notice that was delivered to the old one. To have that sent again, report it as bounced.
 - A mandate's notice period, tolerance and currency never change. Other terms need a new mandate.
+- Cancelling a mandate cancels its open collections. One that's `submitting` isn't tried again, and ends the next day as `submitted` if the bank has it, or else as `cancelled`. A bounce stops its tries too.

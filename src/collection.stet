@@ -52,6 +52,7 @@ pub fn Collection.may_submit(
   calendar: Calendar,
   today: Date,
 ) -> Bool {
+  if mandate.is_cancelled { return false }
   latest is some(notice) and notice.date == today and @is_covered_by(notice, mandate, calendar)
 }
 

@@ -136,6 +136,7 @@ test "every route needs the token" {
       expect stranger.patch("/collections/1", "\{}").status() == 401
       for path in [
         "/mandates", "/mandates/1/collections", "/collections/1/cancel", "/notices/1/bounce",
+        "/mandates/1/cancel",
       ] {
         expect stranger.post(path, "\{}").status() == 401
       }
@@ -382,5 +383,25 @@ test "a notice that the relay refuses has bounced, and can be sent to the same a
     set_peer("smtp", :ok)
     expect set_email(1, "ann@example.com").status() == 200
     expect reaches(id, "noticed", 4)
+  })
+}
+
+test "cancelling a mandate cancels what it has left, and takes no more" {
+  with_server(() => {
+    (ann, other) = (add_mandate(), add_mandate())
+    (submitted, noticed, later) =
+      (add_collection(ann, 1, 4), add_collection(ann, 2, 5), add_collection(ann, 3, 31))
+    kept = add_collection(other, 4, 5)
+    expect reaches(submitted, "noticed", 4)
+      and reaches(noticed, "noticed", 5)
+      and reaches(kept, "noticed", 5)
+    go_to(4)
+    expect reaches(submitted, "submitted", 4)
+
+    expect business().post("/mandates/{ann}/cancel", "").json_at("is_cancelled") == "true"
+    expect state(noticed) == "cancelled 2027-03-05" and state(later) == "cancelled 2027-03-31"
+    expect business().post("/mandates/{ann}/collections", terms(5, 31)).status() == 409
+    go_to(5)
+    expect reaches(kept, "submitted", 5) and debits() == ["1 2027-03-04", "4 2027-03-05"]
   })
 }

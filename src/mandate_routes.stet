@@ -16,6 +16,7 @@ pub fn add_routes(edit router: http.Router<Text>) {
   router.read("GET /mandates", list)
   router.query("GET /mandates/:id", show)
   router.change("PUT /mandates/:id/email", set_email)
+  router.change("POST /mandates/:id/cancel", cancel)
 }
 
 data NewMandate is Json {
@@ -63,5 +64,10 @@ data NewEmail is Json { email: Email }
 
 fn set_email(_: Business, edit tx: Tx, id: Int, new: NewEmail) -> MandateView {
   _ = store.update(edit tx, id, (plan, calendar, now) => plan.set_email(new.email, calendar, now))
+  view(edit tx, id)
+}
+
+fn cancel(_: Business, edit tx: Tx, id: Int) -> MandateView {
+  _ = store.update(edit tx, id, (plan, _, _) => plan.cancel_mandate())
   view(edit tx, id)
 }

@@ -53,6 +53,10 @@ pub fn Plan.add_collection(
   calendar: Calendar,
   now: Moment,
 ) {
+  if @mandate.is_cancelled {
+    fail error.conflict("That mandate has been cancelled.", code: "cancelled")
+  }
+
   refuse_past(date, now)
   if @collections.size >= max_collections {
     fail error.conflict("A mandate can have {max_collections} collections.", code: "mandate_full")
@@ -96,6 +100,16 @@ pub fn Plan.cancel_collection(edit self, id: Int) {
   if found.status == :cancelled { return }
   if not found.status.is_open { fail with_the_bank() }
   found.cancel()
+}
+
+// Cancels the mandate along with every collection that hasn't gone to the bank.
+pub fn Plan.cancel_mandate(edit self) {
+  claim @mandate.is_cancelled and every _, left in @collections { not left.status.is_open }
+
+  @mandate.is_cancelled = true
+  for _, edit upcoming in @collections {
+    if upcoming.status.is_open { upcoming.cancel() }
+  }
 }
 
 // Sets the address for later notices, and releases the collections that a bounce had held. The same
@@ -244,6 +258,7 @@ pub fn Plan.begin_submission(edit self, id: Int, calendar: Calendar, now: Moment
     (old self).collections.get(id) is some(was)
       and was.status != :cancelled
       and was.status != :submitted
+      and not @mandate.is_cancelled
       and was.amount_cents == debit.amount_cents
       and was.requested_date <= debit.date
       and @collections.get(id)?.status == :submitting
@@ -279,7 +294,14 @@ pub fn Plan.begin_submission(edit self, id: Int, calendar: Calendar, now: Moment
 pub fn Plan.end_submission(edit self, id: Int, bank_has_it: Bool, calendar: Calendar, now: Moment) {
   edit found = @collections.get(id) else fail error.not_found()
   if found.status != :submitting { fail error.other("only its own job ends a submission") }
-  found.status = if bank_has_it { :submitted } else { :awaiting_notice }
+  found.status = if bank_has_it {
+    :submitted
+  } else if @mandate.is_cancelled {
+    :cancelled
+  } else {
+    :awaiting_notice
+  }
+
   found.due_at = none
   @reschedule(id, calendar, now)
 }

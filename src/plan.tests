@@ -145,3 +145,16 @@ test "a bounce stops the repeats of a debit that's in doubt" {
   plan.end_submission(1, false, weekdays(), morning(5))
   expect plan.stands(:held, 10)
 }
+
+test "cancelling the mandate stops the repeats of a debit that's in doubt" {
+  var plan = anns_plan(10_000, 4)
+  plan.notify(1)
+  expect plan.begin_submission(1, weekdays(), morning(4)) is some(:submit(_))
+  plan.cancel_mandate()
+  expect plan.begin_submission(1, weekdays(), morning(4)) is none
+
+  (bank_has_it, expected) =
+    each((true, collection.Status.submitted), (false, collection.Status.cancelled))
+  plan.end_submission(1, bank_has_it, weekdays(), morning(5))
+  expect plan.stands(expected, 4)
+}

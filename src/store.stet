@@ -109,6 +109,9 @@ fn keep_rules<T: Owned>(
     }
   }
 
+  // A cancelled mandate stays cancelled.
+  claim if succeeds and (old plan).mandate.is_cancelled { plan.mandate.is_cancelled }
+
   // The terms that a notice is judged by never change.
   claim if succeeds {
     plan.mandate.notice_days == (old plan).mandate.notice_days
