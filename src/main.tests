@@ -1,93 +1,31 @@
 // These tests run the real server beside an empty database, on a simulated network and clock.
-import json
 import keys { FakeKeys }
 import server/db { Schema }
 import server/scenarios {
   Checkpoint, Reply, TestClient, anonymous, as_user, becomes_true, checkpoint, consistently, kill,
   last_as_reply, mail_relay_address, move_clock, set_peer, start, wait,
 }
+import sim
+import tasks
 import server/test_db
 import ./samples { march }
 
+import ./steps {
+  test_keys, test_settings, business, anns_mandate, add_mandate, terms, add_collection, revise,
+  bounce, set_email, cancel, state, reaches, go_to, subjects, debits, noticed_collection,
+}
+
 with scenarios
 
-const token: Str = "the business's token for tests"
+with Keys, KeyChecks = test_keys()
 
-// The test database accepts any client, so its password is empty.
-with Keys, KeyChecks = FakeKeys.with_keys([("DATABASE_URL", "".bytes), ("API_TOKEN", token.bytes)])
-
-// A scene begins on Monday, March 1, 2027, just after 09:00.
 fn with_server(scene: fn()) {
-  settings: [Str] = [
-    "HOLIDAYS=2027-03-26,2027-03-29",
-    "CREDITOR_NAME=Acme Water",
-    "MAIL_FROM=billing@acme.example",
-    "SMTP={mail_relay_address("smtp")}",
-  ]
-
-  test_db.run(main, database.Migrations.steps, settings: settings, scene)
-}
-
-fn business() -> TestClient {
-  as_user("business").with_header("authorization", "Bearer {token}")
-}
-
-const anns_mandate: Str = `{"payer_name":"Ann Lee","email":"ann@example.com","currency":"EUR","notice_days":3,"tolerance_percent":2.5}`
-
-fn add_mandate() -> Int { business().post("/mandates", anns_mandate).int_at("id") }
-
-fn terms(amount_cents: Int, day: Int) -> Text {
-  json.object().put("amount_cents", amount_cents).put("requested_date", march(day)).finish()
-}
-
-fn add_collection(mandate_id: Int, amount_cents: Int, day: Int) -> Int {
-  business().post("/mandates/{mandate_id}/collections", terms(amount_cents, day)).int_at("id")
-}
-
-fn revise(id: Int, amount_cents: Int, day: Int) -> Reply {
-  business().patch("/collections/{id}", terms(amount_cents, day))
-}
-
-fn bounce(notice_id: Int) -> Reply { business().post("/notices/{notice_id}/bounce", "") }
-
-fn set_email(mandate_id: Int, email: Str) -> Reply {
-  business().put("/mandates/{mandate_id}/email", json.object().put("email", email).finish())
-}
-
-fn cancel(id: Int) -> Reply { business().post("/collections/{id}/cancel", "") }
-
-// Returns a collection's status and date, as in "cancelled 2027-03-04".
-fn state(id: Int) -> Text {
-  shown = business().get("/collections/{id}")
-  "{shown.text_at("status")} {shown.text_at("date")}"
-}
-
-fn reaches(id: Int, status: Str, day: Int, limit: Duration = 30s) -> Bool {
-  becomes_true(limit, () => state(id) == "{status} {march(day)}")
-}
-
-// Moves the clock to 09:00 on a day in March.
-fn go_to(day: Int) {
-  move_clock(march(day).start_of_day() + 9h - Moment.from_ms(checkpoint().at))
-}
-
-fn subjects(since: Checkpoint) -> List<Text> {
-  since.outgoing_calls("MAIL").map(sent => sent.header("subject"))
-}
-
-// Returns what the simulated bank has taken, as in "10000 2027-03-04".
-fn debits() -> List<Text> {
-  listed = business().get("/bank/debits")
-  List.filled_by(listed.int_at("items.size"), i => {
-    "{listed.int_at("items.{i}.amount_cents")} {listed.text_at("items.{i}.date")}"
-  })
-}
-
-// Adds a mandate with a collection of EUR 100.00, and waits for its notice.
-fn noticed_collection(day: Int) -> Int {
-  id = add_collection(add_mandate(), 10_000, day)
-  expect reaches(id, "noticed", day)
-  id
+  test_db.run(
+    main,
+    database.Migrations.steps,
+    settings: test_settings().map(setting => setting[..]),
+    scene,
+  )
 }
 
 test "a mandate is saved and listed" {
@@ -403,5 +341,94 @@ test "cancelling a mandate cancels what it has left, and takes no more" {
     expect business().post("/mandates/{ann}/collections", terms(5, 31)).status() == 409
     go_to(5)
     expect reaches(kept, "submitted", 5) and debits() == ["1 2027-03-04", "4 2027-03-05"]
+  })
+}
+
+// ## Races and failures
+
+test "a cancellation that races the job either stops the debit or is refused" {
+  set_time_limit(5m)
+  with_server(() => {
+    id = noticed_collection(4)
+    status = simulate(only: [], () => {
+      go_to(4)
+      wait(10ms * Sim.below(100))
+      cancel(id).status()
+    })
+
+    wait(5s)
+    if status == 200 {
+      expect state(id) == "cancelled 2027-03-04" and debits().is_empty()
+    } else {
+      expect status == 409
+        and state(id) == "submitted 2027-03-04"
+        and debits() == ["10000 2027-03-04"]
+    }
+  })
+}
+
+test "changes to one mandate at the same time are all kept" {
+  set_time_limit(5m)
+  with_server(() => {
+    id = noticed_collection(8)
+    statuses = simulate(only: [], () => tasks.map_index(4, i => match i {
+      0 => business().patch("/collections/{id}", `{"amount_cents":20000}`).status()
+      1 => business().patch("/collections/{id}", `{"requested_date":"2027-03-09"}`).status()
+      2 => set_email(1, "ann@example.org").status()
+      else => business().post("/mandates/1/collections", terms(500, 31)).status()
+    }))
+
+    expect statuses == [200, 200, 200, 201] and reaches(id, "noticed", 9)
+    go_to(9)
+    expect reaches(id, "submitted", 9) and debits() == ["20000 2027-03-09"]
+  })
+}
+
+test "a collection that's added as its mandate is cancelled doesn't outlive it" {
+  set_time_limit(5m)
+  with_server(() => {
+    ann = add_mandate()
+    (added, cancelled) = simulate(
+      only: [],
+      () => tasks.all(
+        () => business().post("/mandates/{ann}/collections", terms(500, 31)).status(),
+        () => business().post("/mandates/{ann}/cancel", "").status(),
+      ),
+    )
+
+    expect cancelled == 200 and added is 201 | 409
+    expect business().get("/collections").int_at("items.size") == Int(added == 201)
+    expect business().get("/collections?status=cancelled").int_at("items.size") == Int(added == 201)
+  })
+}
+
+test "whatever fails while a notice is mailed, the payer gets it" {
+  set_time_limit(5m)
+  with_server(() => {
+    since = checkpoint()
+    id = add_collection(add_mandate(), 10_000, 17)
+    simulate(() => {
+      go_to(10)
+      wait(2s)
+    })
+
+    expect reaches(id, "noticed", 17, 1h)
+    mailed = since.outgoing_calls("MAIL")
+    expect mailed.first() is some(first)
+      and first.header("subject") == "Direct debit of EUR 100.00 on 2027-03-17"
+      and mailed.all(sent => sent.header("message-id") == first.header("message-id"))
+  })
+}
+
+test "whatever fails while a collection is submitted, it's charged once" {
+  set_time_limit(5m)
+  with_server(() => {
+    id = noticed_collection(4)
+    simulate(() => {
+      go_to(4)
+      wait(2s)
+    })
+
+    expect reaches(id, "submitted", 4, 1h) and debits() == ["10000 2027-03-04"]
   })
 }

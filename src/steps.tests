@@ -1,0 +1,85 @@
+// The steps that the scenes share. A scene begins on Monday, March 1, 2027, just after 09:00.
+import json
+import keys { FakeKeys }
+import server/scenarios {
+  Checkpoint, Reply, TestClient, as_user, becomes_true, checkpoint, mail_relay_address, move_clock,
+}
+import ./samples { march }
+
+const token: Str = "the business's token for tests"
+
+// The test database accepts any client, so its password is empty.
+pub fn test_keys() -> FakeKeys {
+  FakeKeys.with_keys([("DATABASE_URL", "".bytes), ("API_TOKEN", token.bytes)])
+}
+
+pub fn test_settings() -> List<Text> {
+  [
+    "HOLIDAYS=2027-03-26,2027-03-29",
+    "CREDITOR_NAME=Acme Water",
+    "MAIL_FROM=billing@acme.example",
+    "SMTP={mail_relay_address("smtp")}",
+  ]
+}
+
+pub fn business() -> TestClient {
+  as_user("business").with_header("authorization", "Bearer {token}")
+}
+
+pub const anns_mandate: Str = `{"payer_name":"Ann Lee","email":"ann@example.com","currency":"EUR","notice_days":3,"tolerance_percent":2.5}`
+
+pub fn add_mandate() -> Int { business().post("/mandates", anns_mandate).int_at("id") }
+
+pub fn terms(amount_cents: Int, day: Int) -> Text {
+  json.object().put("amount_cents", amount_cents).put("requested_date", march(day)).finish()
+}
+
+pub fn add_collection(mandate_id: Int, amount_cents: Int, day: Int) -> Int {
+  business().post("/mandates/{mandate_id}/collections", terms(amount_cents, day)).int_at("id")
+}
+
+pub fn revise(id: Int, amount_cents: Int, day: Int) -> Reply {
+  business().patch("/collections/{id}", terms(amount_cents, day))
+}
+
+pub fn bounce(notice_id: Int) -> Reply { business().post("/notices/{notice_id}/bounce", "") }
+
+pub fn set_email(mandate_id: Int, email: Str) -> Reply {
+  business().put("/mandates/{mandate_id}/email", json.object().put("email", email).finish())
+}
+
+pub fn cancel(id: Int) -> Reply { business().post("/collections/{id}/cancel", "") }
+
+// Returns a collection's status and date, as in "cancelled 2027-03-04".
+pub fn state(id: Int) -> Text {
+  shown = business().get("/collections/{id}")
+  "{shown.text_at("status")} {shown.text_at("date")}"
+}
+
+pub fn reaches(id: Int, status: Str, day: Int, limit: Duration = 30s) -> Bool {
+  becomes_true(limit, () => state(id) == "{status} {march(day)}")
+}
+
+// Moves the clock to 09:00 on a day in March.
+pub fn go_to(day: Int) {
+  move_clock(march(day).start_of_day() + 9h - Moment.from_ms(checkpoint().at))
+}
+
+pub fn subjects(since: Checkpoint) -> List<Text> {
+  since.outgoing_calls("MAIL").map(sent => sent.header("subject"))
+}
+
+// Returns what the simulated bank has taken, as in "10000 2027-03-04".
+pub fn debits() -> List<Text> {
+  listed = business().get("/bank/debits")
+  List.filled_by(listed.int_at("items.size"), i => {
+    "{listed.int_at("items.{i}.amount_cents")} {listed.text_at("items.{i}.date")}"
+  })
+}
+
+// Adds a mandate with a collection of EUR 100.00, and waits for its notice.
+pub fn noticed_collection(day: Int) -> Int {
+  id = add_collection(add_mandate(), 10_000, day)
+  expect reaches(id, "noticed", day)
+  id
+}
