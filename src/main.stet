@@ -1,8 +1,8 @@
 // A service that tells payers of each direct debit before it's collected. Any number of copies can
 // share the database. NOTES.md has the rules that must always hold.
 
-import cores
 import keys
+import net
 import settings
 import system
 import server/config
@@ -10,10 +10,11 @@ import server/db { Db }
 import server/http
 import ./access
 import ./bank { Bank, SimulatedBank }
-import ./calendar
+import ./calendar { Calendar }
 import ./collection_routes
 import ./database
 import ./mailing
+import ./mailroom { Mailroom }
 import ./mandate_routes
 import ./submitting
 
@@ -21,44 +22,53 @@ fn add_routes(edit router: http.Router<Text>) {
   mandate_routes.add_routes(edit router)
   collection_routes.add_routes(edit router)
   bank.add_routes(edit router)
+  router.background(mailing.run)
   router.background(submitting.run)
   router.health("/healthz", () => true)
 }
 
-fn main() {
-  system.private_file_modes()
+const http_config = http.Config { max_body: 65_536 }
+
+pub type Setup { host: net.Host, port: net.Port, token: keys.Key, business_days: Calendar }
+
+pub fn read_setup() -> Setup {
   host = settings.host("HOST") else "127.0.0.1"
   port = settings.port("PORT") else 8080
+  http_config.validate(host)
   token = Keys.get("API_TOKEN") else fail config.invalid("API_TOKEN", "it isn't set")
   if not keys.has_min_size(token, 16) {
     fail config.invalid("API_TOKEN", "it's under 16 bytes, so it could be guessed")
   }
 
-  business_days = calendar.from_settings()
-  sender = mailing.sender_from_settings()
+  Setup { host, port, token, business_days: calendar.from_settings() }
+}
 
-  // Check the settings first, since a migration can't be undone.
-  http_config = http.Config { max_body: 65_536 }
-  http_config.validate(host)
-
+pub fn open_database() -> db.Database {
   // Every change to a plan takes its lock first, so it sees all of the earlier ones.
   var opened = db.open_from_settings(db.all_read_committed())
   opened.migrate<database.Migrations>()
+  opened
+}
 
-  cores.each(config.core_count(port), _ => {
-    relay = mailing.relay_from_settings()
-    with Db = opened, settings.Given = settings.give(business_days), Bank = SimulatedBank {} {
-      http.serve(
-        host,
-        port,
-        http_config,
-        request => access.sign_in(request, token),
-        http.json_errors,
-        router => {
-          add_routes(edit router)
-          router.background(() => mailing.run(relay, sender))
-        },
-      )
-    }
-  })
+// Serves the routes and runs the jobs, with the caller's database, bank and mailroom.
+pub fn serve(setup: Setup) {
+  with settings.Given = settings.give(setup.business_days) {
+    http.serve(
+      setup.host,
+      setup.port,
+      http_config,
+      request => access.sign_in(request, setup.token),
+      http.json_errors,
+      add_routes,
+    )
+  }
+}
+
+fn main() {
+  system.private_file_modes()
+
+  // Check the settings first, since a migration can't be undone.
+  setup = read_setup()
+  by_email = mailroom.from_settings()
+  with Db = open_database(), Bank = SimulatedBank {}, Mailroom = by_email { serve(setup) }
 }

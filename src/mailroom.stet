@@ -1,0 +1,71 @@
+// Where notices are handed over, and the SMTP relay that takes them as email.
+import error
+import settings
+import smtp
+import server/jobs
+import server/mail
+import ./notice
+import ./plan { Letter }
+
+// After `:failed`, another try may do better. The relay's client has its own time limits.
+pub port Mailroom {
+  send(letter: Letter) keeps within forever -> accepted | refused | failed(error.Error)
+}
+
+pub type SmtpMailroom { relay: mail.Relay, sender: smtp.Mailbox }
+
+// Reads CREDITOR_NAME, MAIL_FROM, SMTP, and SMTP_LOGIN if the relay needs one.
+pub fn from_settings() -> SmtpMailroom {
+  name = settings.text("CREDITOR_NAME") else fail settings.invalid("CREDITOR_NAME", "it isn't set")
+  address = settings.parsed("MAIL_FROM", smtp.Address.parse, "an email address")
+    else fail settings.invalid("MAIL_FROM", "it isn't set")
+  var relay = mail.relay("SMTP")
+  if settings.has("SMTP_LOGIN") { relay = relay.with_login_from_env("SMTP_LOGIN") }
+  SmtpMailroom { relay, sender: smtp.Mailbox { name: "{name}", address } }
+}
+
+pub SmtpMailroom is Mailroom {
+  fn send(self, letter: Letter) -> Mailroom.send {
+    // A mailbox can hide a second copy by this key. It has the terms as well as the id, since an id
+    // is used again after a backup is restored.
+    key = "notice-{letter.notice_id}-{letter.notice.date}-{letter.notice.amount_cents}"
+    verdict = mail.try_send_smtp(@relay, key, compose(@sender, letter))
+    if verdict is :give_up(_, _) { return :refused }
+    jobs.require_sent(verdict) catch e { return :failed(e) }
+    :accepted
+  }
+}
+
+fn money(cents: Int, currency: Str) -> Text {
+  "{currency} {(cents / 100).with_commas()}.{(cents % 100).zero_pad(2)}"
+}
+
+expect money(5, "EUR") == "EUR 0.05" and money(123_450, "GBP") == "GBP 1,234.50"
+
+fn compose(sender: smtp.Mailbox, letter: Letter) -> smtp.Mail {
+  mandate = letter.mandate
+  cents = letter.notice.amount_cents
+  amount = money(cents, mandate.currency)
+  leeway = notice.tolerance(cents, mandate.tolerance_percent)
+  variation = if leeway == 0 {
+    "If the date or the amount changes, you'll get a new notice first."
+  } else {
+    "The amount may differ by up to {money(leeway, mandate.currency)}. If it changes by more, or the date changes, you'll get a new notice first."
+  }
+
+  address = smtp.Address.parse(letter.notice.email) else panic("an Email is an address")
+  smtp.Mail {
+    sender,
+    to: [smtp.Mailbox { name: mandate.payer_name, address }],
+    subject: "Direct debit of {amount} on {letter.notice.date}",
+    text: """
+      Dear {mandate.payer_name},
+
+      {sender.name} will collect {amount} from your account by direct debit on {letter.notice.date}.
+
+      {variation}
+
+      This is notice {letter.notice_id}. It replaces any earlier notice of collection {letter.notice.collection_id}.
+      """,
+  }
+}

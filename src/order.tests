@@ -1,0 +1,168 @@
+// These scenes put fakes in place of the mailroom and the bank, and judge the service by the order
+// of its calls to them, without looking at its own records.
+import error
+import keys
+import sim
+import time { Date }
+import server/db { Db, Schema }
+import server/scenarios { becomes_true, wait }
+import server/test_db
+import ./bank { Bank }
+import ./database
+import ./mailroom { Mailroom }
+import ./main
+import ./plan { Debit, Letter }
+import ./steps {
+  add_collection, add_mandate, bounce, business, cancel, go_to, noticed_collection, reaches, revise,
+  set_email, state, test_keys, test_settings,
+}
+
+// The day on which each notice first arrived.
+shared type FakeMailroom { arrived_on: Map<Int, Date> = Map() }
+
+FakeMailroom is Mailroom {
+  fn send(edit self, letter: Letter) -> Mailroom.send {
+    if sim.should_fail("relay is down") { return :failed(error.unavailable("the relay is down")) }
+    _ = @arrived_on.get_or_insert(letter.notice_id, time.date(Clock.now()))
+    :accepted
+  }
+}
+
+// The amount that it has taken for each collection.
+shared type FakeBank {
+  taken: Map<Int, Int> = Map(),
+  is_down: Bool = false,
+  loses_replies: Bool = false,
+}
+
+FakeBank is Bank {
+  fn submit(edit self, debit: Debit) -> Bank.submit {
+    if @is_down or sim.should_fail("bank is down") { return :unavailable }
+    if debit.date != time.date(Clock.now()) or sim.should_fail("bank's clock") { return :wrong_day }
+    expect @taken.get_or_insert(debit.collection_id, debit.amount_cents) == debit.amount_cents
+    if @loses_replies { :unavailable } else { :accepted }
+  }
+
+  fn look_up(self, collection_id: Int) -> Bank.look_up {
+    if @is_down { return :unavailable }
+    if @taken.has(collection_id) { :found } else { :missing }
+  }
+}
+
+with scenarios, Bank = FakeBank {}, Mailroom = FakeMailroom {}
+with Keys, keys.KeyChecks = test_keys()
+
+fn main_with_fakes() -> u8 {
+  {
+    setup = main.read_setup()
+    with Db = main.open_database() { main.serve(setup) }
+  } catch _ {
+    return 1
+  }
+
+  0
+}
+
+// Ann's terms are three business days and 2.5%, and these scenes end before the first holiday.
+fn announces(letter: Letter, debit: Debit) -> Bool {
+  arrived_on = Mailroom.arrived_on.get(letter.notice_id) else return false
+  weekdays_before =
+    arrived_on.through(debit.date).count(day => day < debit.date and day.weekday() <= 5)
+  noticed = letter.notice.amount_cents
+  letter.notice.collection_id == debit.collection_id
+    and letter.notice.date == debit.date
+    and weekdays_before >= 3
+    and (debit.amount_cents - noticed).abs() <= noticed * 25 / 1_000
+}
+
+// Each scene ends by checking every call that the bank got.
+fn with_server(scene: fn()) {
+  test_db.run(
+    main_with_fakes,
+    database.Migrations.steps,
+    settings: test_settings().map(setting => setting[..]),
+    scene,
+  )
+  expect before Bank.submit(debit) {
+    any Mailroom.send(letter) returned :accepted { announces(letter, debit) }
+  }
+}
+
+fn pass_days(first: Int, last: Int) {
+  for day in first..=last {
+    go_to(day)
+    wait(3s)
+  }
+}
+
+test "through two weeks of changes, each notice goes out before its submission" {
+  set_time_limit(2m)
+  with_server(() => {
+    ann = add_mandate()
+    ids = List.filled_by(6, _ => add_collection(ann, 10_000, 8))
+    [steady, nudged, drifted, moved, bounced, cancelled] = ids else panic("there are six")
+    pass_days(1, 4)
+    expect revise(nudged, 9_750, 8).status() == 200
+    expect revise(drifted, 12_000, 8).status() == 200
+    expect revise(moved, 10_000, 5).status() == 200
+    expect bounce(business().get("/collections/{bounced}/notices").int_at("items.0.id")).status()
+      == 200
+    pass_days(4, 7)
+    go_to(8)
+    expect cancel(cancelled).status() == 200 and set_email(ann, "ann@example.org").status() == 200
+    pass_days(8, 14)
+
+    for (id, day) in [(steady, 8), (nudged, 8), (drifted, 9), (moved, 9), (bounced, 11)] {
+      expect reaches(id, "submitted", day)
+    }
+
+    expect Bank.submit.calls.size == 5 and not Bank.taken.has(cancelled)
+    expect Bank.taken.get(nudged) == 9_750 and Bank.taken.get(drifted) == 12_000
+  })
+}
+
+test "whatever fails around a late revision, the old notice doesn't let it through" {
+  set_time_limit(5m)
+  with_server(() => {
+    id = noticed_collection(4)
+
+    // A jump in the date looks just like a day passing, which the next two tests cover.
+    simulate(except: [:clock_jump], () => {
+      go_to(4)
+      wait(100ms * Sim.below(10))
+      _ = revise(id, 20_000, 4)
+      wait(2s)
+    })
+
+    // Either the revision came first, or it was refused or lost.
+    expect becomes_true(1h, () => state(id) is "noticed 2027-03-09" | "submitted 2027-03-04")
+    (amount_cents, day) = if Bank.taken.is_empty() { (20_000, 9) } else { (10_000, 4) }
+    go_to(9)
+    expect reaches(id, "submitted", day, 2m) and Bank.taken.get(id) == amount_cents
+  })
+}
+
+test "if the bank is down all day, the collection gets a new notice and is deferred" {
+  with_server(() => {
+    id = noticed_collection(4)
+    Bank.is_down = true
+    go_to(4)
+    expect reaches(id, "submitting", 4) and cancel(id).status() == 409
+    pass_days(5, 5)
+    Bank.is_down = false
+    expect reaches(id, "noticed", 10, 2m) and Bank.taken.is_empty()
+    go_to(10)
+    expect reaches(id, "submitted", 10)
+  })
+}
+
+test "if the bank's replies are lost all day, the collection isn't charged again" {
+  with_server(() => {
+    id = noticed_collection(4)
+    Bank.loses_replies = true
+    pass_days(4, 4)
+    expect reaches(id, "submitting", 4) and Bank.taken.size == 1
+    go_to(5)
+    expect reaches(id, "submitted", 4, 2m) and Mailroom.send.calls.size == 1
+  })
+}
