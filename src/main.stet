@@ -16,7 +16,11 @@ import ./database
 import ./mailing
 import ./mailroom { Mailroom }
 import ./mandate_routes
+import ./store
 import ./submitting
+
+// So the rules that are proved in store.stet cover every change to a plan.
+claim never uses Db.write except [store.update, store.add_mandate, SimulatedBank.submit]
 
 fn add_routes(edit router: http.Router<Text>) {
   mandate_routes.add_routes(edit router)

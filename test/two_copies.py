@@ -1,0 +1,104 @@
+#!/usr/bin/env python3
+"""Runs two copies of the built server on one database, and fills a mandate to its limit."""
+import datetime
+import json
+import os
+import subprocess
+import time
+import urllib.error
+import urllib.request
+from concurrent.futures import ThreadPoolExecutor
+
+TOKEN = "a token for this script only"
+PORTS = [int(os.environ["PORT"]), int(os.environ["PORT"]) + 1]
+MAX_COLLECTIONS = 2000
+TODAY = datetime.datetime.now(datetime.timezone.utc).date()
+MANDATE = {"payer_name": "é" * 140, "email": "ann@example.com", "currency": "EUR",
+           "notice_days": 365, "tolerance_percent": 100}
+
+
+def call(copy, method, path, body=None, expected=200):
+    request = urllib.request.Request(
+        f"http://127.0.0.1:{PORTS[copy % 2]}{path}", method=method,
+        data=None if body is None else json.dumps(body).encode(),
+        headers={"authorization": f"Bearer {TOKEN}", "content-type": "application/json"})
+    try:
+        reply = urllib.request.urlopen(request, timeout=60)
+    except urllib.error.HTTPError as refusal:
+        reply = refusal
+    text = reply.read()
+    assert reply.status == expected, (method, path, reply.status, text)
+    return json.loads(text)
+
+
+def wait_for(what, is_done):
+    deadline = time.monotonic() + 120
+    while not is_done():
+        assert time.monotonic() < deadline, f"gave up waiting for {what}"
+        time.sleep(0.2)
+
+
+def is_up(port):
+    try:
+        return urllib.request.urlopen(f"http://127.0.0.1:{port}/healthz", timeout=5).status == 200
+    except OSError:
+        return False
+
+
+def add_mandate():
+    return call(0, "POST", "/mandates", MANDATE, 201)["id"]
+
+
+def add_collection(copy, mandate, date, expected=201):
+    body = {"amount_cents": 99_999_999_999, "requested_date": str(date)}
+    return call(copy, "POST", f"/mandates/{mandate}/collections", body, expected)
+
+
+def with_status(status):
+    return call(0, "GET", f"/collections?status={status}")["items"]
+
+
+def each_notice_is_mailed_once(pool):
+    soon = TODAY + datetime.timedelta(days=7)
+    ids = list(pool.map(lambda i: add_collection(i, add_mandate(), soon)["id"], range(50)))
+    wait_for("the notices", lambda: len(with_status("noticed")) == len(ids))
+    log = "".join(open(f"{port}.log").read() for port in PORTS)
+    for id in ids:
+        notices = call(id, "GET", f"/collections/{id}/notices")["items"]
+        assert [notice["delivery"] for notice in notices] == ["delivered"], notices
+        assert log.count(f"notice of collection {id}.") == 1, id
+
+
+def a_full_mandate_still_works(pool):
+    mandate = add_mandate()
+    ids = list(pool.map(lambda i: add_collection(i, mandate, "9999-12-31")["id"],
+                        range(MAX_COLLECTIONS)))
+    add_collection(0, mandate, "9999-12-31", expected=409)
+
+    path = f"/collections/{ids[-1]}"
+    call(1, "PATCH", path, {"requested_date": str(TODAY + datetime.timedelta(days=7))})
+    wait_for("its notice", lambda: call(0, "GET", path)["status"] == "noticed")
+    call(0, "PUT", f"/mandates/{mandate}/email", {"email": "ann@example.org"})
+    call(1, "POST", f"/mandates/{mandate}/cancel", {})
+    assert with_status("awaiting_notice") == []
+
+
+def start(port):
+    settings = {"PORT": str(port), "API_TOKEN": TOKEN, "SMTP": "log",
+                "CREDITOR_NAME": "Acme Water", "MAIL_FROM": "billing@acme.example"}
+    with open(f"{port}.log", "w") as log:
+        return subprocess.Popen([os.environ["PROGRAM"]], env={**os.environ, **settings},
+                                stdout=log, stderr=log)
+
+
+servers = [start(port) for port in PORTS]
+try:
+    wait_for("the servers", lambda: all(map(is_up, PORTS)))
+    with ThreadPoolExecutor(4) as pool:
+        each_notice_is_mailed_once(pool)
+        a_full_mandate_still_works(pool)
+finally:
+    for server in servers:
+        server.terminate()
+    for server in servers:
+        server.wait()
