@@ -24,11 +24,9 @@ pub fn run() {
 // Each try begins here, so a notice that has been held up names a date that's still possible.
 fn begin(edit tx: Tx, due: Due, _was_cut_short: Bool) -> Letter? {
   new_id = store.next_notice_id(edit tx)
-  (letter, _) = store.update(edit tx, due.mandate_id, (plan, calendar, now) => {
+  store.update_due(edit tx, due, (plan, calendar, now) => {
     plan.draft_notice(due.id, new_id, calendar, now)
   })
-
-  letter
 }
 
 type Outcome = accepted(notice_id: Int, at: Moment) | refused(notice_id: Int)
@@ -46,7 +44,7 @@ fn send(letter: Letter) -> Outcome {
 
 fn save(edit tx: Tx, found: Due?, outcome: Outcome) {
   due = found else panic("collections are never deleted")
-  _ = store.update(edit tx, due.mandate_id, (plan, calendar, now) => match outcome {
+  store.update_due(edit tx, due, (plan, calendar, now) => match outcome {
     :accepted(notice_id, at) => plan.record_delivery(notice_id, at, calendar, now)
     :refused(notice_id) => plan.record_bounce(notice_id, calendar, now)
   })

@@ -20,7 +20,12 @@ import ./store
 import ./submitting
 
 // So the rules that are proved in store.stet cover every change to a plan.
-claim never uses Db.write except [store.update, store.add_mandate, SimulatedBank.submit]
+claim never uses Db.write except [
+  store.update,
+  store.update_due,
+  store.add_mandate,
+  SimulatedBank.submit,
+]
 
 fn add_routes(edit router: http.Router<Text>) {
   mandate_routes.add_routes(edit router)

@@ -60,9 +60,10 @@ pub fn reaches(id: Int, status: Str, day: Int, limit: Duration = 30s) -> Bool {
   becomes_true(limit, () => state(id) == "{status} {march(day)}")
 }
 
-// Moves the clock to 09:00 on a day in March.
+// Moves the clock on to 09:00 on a day in March, unless that has passed.
 pub fn go_to(day: Int) {
-  move_clock(march(day).start_of_day() + 9h - Moment.from_ms(checkpoint().at))
+  ahead = march(day).start_of_day() + 9h - Moment.from_ms(checkpoint().at)
+  if ahead > 0s { move_clock(ahead) }
 }
 
 pub fn subjects(since: Checkpoint) -> List<Text> {

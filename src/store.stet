@@ -1,4 +1,5 @@
-// The tables. Other modules can read them, but change a plan only through `update`.
+// The tables. Other modules can read them, but change a plan only through `update`
+// or `update_due`.
 import error
 import settings
 import sql
@@ -71,7 +72,7 @@ fn blank_plan() -> Plan {
   }
 }
 
-// These claims are proved for every change that a route or a job passes to `update`.
+// These claims are proved for every change that a route or a job makes to a plan.
 fn keep_rules<T: Owned>(
   edit plan: Plan,
   calendar: Calendar,
@@ -135,6 +136,30 @@ fn keep_rules<T: Owned>(
 // Locks and loads a mandate's plan, and saves what `change` does to it. Returns what `change`
 // returns, and the plan as it's now stored.
 pub fn update<T: Owned>(
+  edit tx: Tx,
+  mandate_id: Int,
+  change: pure fn(edit Plan, Calendar, Moment) -> T fails error.Error,
+) -> (T, Plan) {
+  // A job locks its collection before the plan. A route has to keep that order, or they deadlock.
+  _ = tx.all<Int>("""
+    select id from {Collections.rows()}
+    where mandate_id = {mandate_id} and status not in ('submitted', 'cancelled')
+    order by id for no key update
+    """)
+  update_plan(edit tx, mandate_id, change)
+}
+
+// Like `update`, for a job, which has locked the one collection that it changes.
+pub fn update_due<T: Owned>(
+  edit tx: Tx,
+  due: Due,
+  change: pure fn(edit Plan, Calendar, Moment) -> T fails error.Error,
+) -> T {
+  (answer, _) = update_plan(edit tx, due.mandate_id, change)
+  answer
+}
+
+fn update_plan<T: Owned>(
   edit tx: Tx,
   mandate_id: Int,
   change: pure fn(edit Plan, Calendar, Moment) -> T fails error.Error,

@@ -22,11 +22,9 @@ pub fn run() {
 
 // This commits before the bank is called, so a cancellation comes either first or too late.
 fn begin(edit tx: Tx, due: Due, _was_cut_short: Bool) -> BankCall? {
-  (call, _) = store.update(edit tx, due.mandate_id, (plan, calendar, now) => {
+  store.update_due(edit tx, due, (plan, calendar, now) => {
     plan.begin_submission(due.id, calendar, now)
   })
-
-  call
 }
 
 // Returns whether the bank has the debit. If that's in doubt it fails, and the job begins again.
@@ -49,7 +47,7 @@ fn call_bank(call: BankCall) -> Bool {
 
 fn save(edit tx: Tx, found: Due?, bank_has_it: Bool) {
   due = found else panic("collections are never deleted")
-  _ = store.update(edit tx, due.mandate_id, (plan, calendar, now) => {
+  store.update_due(edit tx, due, (plan, calendar, now) => {
     plan.end_submission(due.id, bank_has_it, calendar, now)
   })
 }

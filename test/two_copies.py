@@ -58,15 +58,33 @@ def with_status(status):
     return call(0, "GET", f"/collections?status={status}")["items"]
 
 
+def read_logs():
+    return "".join(open(f"{port}.log").read() for port in PORTS)
+
+
 def each_notice_is_mailed_once(pool):
     soon = TODAY + datetime.timedelta(days=7)
     ids = list(pool.map(lambda i: add_collection(i, add_mandate(), soon)["id"], range(50)))
     wait_for("the notices", lambda: len(with_status("noticed")) == len(ids))
-    log = "".join(open(f"{port}.log").read() for port in PORTS)
+    log = read_logs()
     for id in ids:
         notices = call(id, "GET", f"/collections/{id}/notices")["items"]
         assert [notice["delivery"] for notice in notices] == ["delivered"], notices
         assert log.count(f"notice of collection {id}.") == 1, id
+
+
+def revisions_race_the_mailing_job(pool):
+    mandate = add_mandate()
+    ids = [add_collection(0, mandate, TODAY + datetime.timedelta(days=7))["id"] for _ in range(4)]
+
+    def keep_moving(id):
+        for turn in range(150):
+            date = TODAY + datetime.timedelta(days=7 + turn)
+            call(turn, "PATCH", f"/collections/{id}", {"requested_date": str(date)})
+
+    list(pool.map(keep_moving, ids))
+    wait_for("the last notices", lambda: with_status("awaiting_notice") == [])
+    assert "40P01" not in read_logs(), "a route and a job deadlocked"
 
 
 def a_full_mandate_still_works(pool):
@@ -96,6 +114,7 @@ try:
     wait_for("the servers", lambda: all(map(is_up, PORTS)))
     with ThreadPoolExecutor(4) as pool:
         each_notice_is_mailed_once(pool)
+        revisions_race_the_mailing_job(pool)
         a_full_mandate_still_works(pool)
 finally:
     for server in servers:
