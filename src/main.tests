@@ -344,6 +344,15 @@ test "cancelling a mandate cancels what it has left, and takes no more" {
   })
 }
 
+test "a relay that takes minutes to confirm gets the notice once" {
+  with_server(() => {
+    since = checkpoint()
+    set_peer("smtp", :slow(3m))
+    id = add_collection(add_mandate(), 10_000, 4)
+    expect reaches(id, "noticed", 4, 5m) and subjects(since).size == 1
+  })
+}
+
 // ## Races and failures
 
 test "a cancellation that races the job either stops the debit or is refused" {

@@ -264,6 +264,20 @@ pub fn Plan.begin_submission(edit self, id: Int, calendar: Calendar, now: Moment
       and @collections.get(id)?.status == :submitting
   }
 
+  // It's been deferred no further than its notice needs.
+  claim if succeeds and result is some(:submit(debit)) {
+    (old self).collections.get(id) is some(was)
+      and was.notice_id is some(notice_id)
+      and @notices.get(notice_id) is some(told)
+      and told.sent_at is some(sent_at)
+      and calendar.is_first_allowed(
+        debit.date,
+        was.requested_date,
+        time.date(sent_at),
+        @mandate.notice_days,
+      )
+  }
+
   @reschedule(id, calendar, now)
   latest = @latest_notice(id)
   edit found = @collections.get(id) else fail error.not_found()
