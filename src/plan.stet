@@ -278,6 +278,19 @@ pub fn Plan.begin_submission(edit self, id: Int, calendar: Calendar, now: Moment
       )
   }
 
+  // It touches no other collection, and marks this one only if it's announced for today.
+  claim every other: Int {
+    if other != id { @collections.get(other) == (old self).collections.get(other) }
+  }
+
+  claim if succeeds
+      and @collections.get(id) is some(charged)
+      and charged.status == :submitting
+      and (old self).collections.get(id)?.status != :submitting {
+    charged.date == time.date(now)
+      and @has_announced(id, charged.amount_cents, charged.date, calendar)
+  }
+
   @reschedule(id, calendar, now)
   latest = @latest_notice(id)
   edit found = @collections.get(id) else fail error.not_found()
