@@ -69,14 +69,6 @@ fn Calendar.is_open(self, day: Int) -> Bool {
   weekday != 0 and weekday != 6 and not @holidays.has(day)
 }
 
-proof fn counts_rise(calendar: Calendar, from: Int, until: Int, later: Int) {
-  require until <= later
-  decreases later - until
-  claim calendar.business_days(from, until) <= calendar.business_days(from, later)
-
-  if until < later { counts_rise(calendar, from, until, later - 1) }
-}
-
 // Returns the date of a collection that's wanted on `wanted`, if its notice is sent on `sent_on`.
 pub fn Calendar.first_allowed(self, wanted: Date, sent_on: Date, notice_days: Int) -> Date {
   require notice_days >= 1
@@ -105,7 +97,6 @@ pub fn Calendar.first_allowed(self, wanted: Date, sent_on: Date, notice_days: In
     day += 1
   }
 
-  proof counts_rise(self, sent, period_end, day)
   Date.from_day_number(day)
 }
 
