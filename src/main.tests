@@ -1,32 +1,21 @@
 // These tests run the real server beside an empty database, on a simulated network and clock.
 import keys { FakeKeys }
-import server/db { Schema }
 import server/scenarios {
   Checkpoint, Reply, TestClient, anonymous, as_user, becomes_true, checkpoint, consistently, kill,
   last_as_reply, mail_relay_address, move_clock, set_peer, start, wait,
 }
 import sim
 import tasks
-import server/test_db
 import ./samples { march }
 
 import ./steps {
-  test_keys, test_settings, business, anns_mandate, add_mandate, terms, add_collection, revise,
+  test_keys, with_server, business, anns_mandate, add_mandate, terms, add_collection, revise,
   bounce, set_email, cancel, state, reaches, go_to, subjects, debits, noticed_collection,
 }
 
 with scenarios
 
 with Keys, KeyChecks = test_keys()
-
-fn with_server(scene: fn()) {
-  test_db.run(
-    main,
-    database.Migrations.steps,
-    settings: test_settings().map(setting => setting[..]),
-    scene,
-  )
-}
 
 test "a mandate is saved and listed" {
   with_server(() => {

@@ -1,9 +1,13 @@
 // The steps that the scenes share. A scene begins on Monday, March 1, 2027, just after 09:00.
 import json
 import keys { FakeKeys }
+import server/db { Schema }
 import server/scenarios {
   Checkpoint, Reply, TestClient, as_user, becomes_true, checkpoint, mail_relay_address, move_clock,
 }
+import server/test_db
+import ./database
+import ./main
 import ./samples { march }
 
 const token: Str = "the business's token for tests"
@@ -22,13 +26,28 @@ pub fn test_settings() -> List<Text> {
   ]
 }
 
+// Runs the real server, with its own mailroom and bank.
+pub fn with_server(scene: fn()) {
+  test_db.run(
+    main.main,
+    database.Migrations.steps,
+    settings: test_settings().map(setting => setting[..]),
+    scene,
+  )
+}
+
 pub fn business() -> TestClient {
   as_user("business").with_header("authorization", "Bearer {token}")
 }
 
 pub const anns_mandate: Str = `{"payer_name":"Ann Lee","email":"ann@example.com","currency":"EUR","notice_days":3,"tolerance_percent":2.5}`
 
-pub fn add_mandate() -> Int { business().post("/mandates", anns_mandate).int_at("id") }
+// Bo's terms differ from Ann's in every way.
+pub const bos_mandate: Str = `{"payer_name":"Bo Berg","email":"bo@example.net","currency":"GBP","notice_days":5,"tolerance_percent":0}`
+
+pub fn add_mandate(mandate: Str = anns_mandate) -> Int {
+  business().post("/mandates", mandate).int_at("id")
+}
 
 pub fn terms(amount_cents: Int, day: Int) -> Text {
   json.object().put("amount_cents", amount_cents).put("requested_date", march(day)).finish()

@@ -1,0 +1,92 @@
+// These scenes read the mail as its payer would.
+import keys
+import server/scenarios { Checkpoint, checkpoint, set_peer, wait }
+import ./steps {
+  add_collection, add_mandate, anns_mandate, bos_mandate, bounce, business, go_to, reaches, revise,
+  set_email, state, test_keys, with_server,
+}
+
+with scenarios
+with Keys, keys.KeyChecks = test_keys()
+
+// Returns the subject and the body of each mail that an address has had.
+fn inbox(since: Checkpoint, address: Str) -> List<Text> {
+  since.outgoing_calls("MAIL {address}").map(sent => {
+    "{sent.header("subject")}\n\n{sent.body.trim().lines().join("\n")}"
+  })
+}
+
+test "each payer is told their own amount and currency, and the date that it's deferred to" {
+  with_server(() => {
+    (since, ann, bo) = (checkpoint(), add_mandate(), add_mandate(bos_mandate))
+    _ = add_collection(ann, 1, 31)  // So a notice's id isn't that of its collection.
+    expect reaches(add_collection(ann, 123_456, 2), "noticed", 4)
+    expect reaches(add_collection(bo, 705, 2), "noticed", 8)
+
+    to_ann = """
+      Direct debit of EUR 1,234.56 on 2027-03-04
+
+      Dear Ann Lee,
+
+      Acme Water will collect EUR 1,234.56 from your account by direct debit on 2027-03-04.
+
+      The amount may differ by up to EUR 30.86. If it changes by more, or the date changes, you'll get a new notice first.
+
+      This is notice 1. It replaces any earlier notice of collection 2.
+      """
+    to_bo = """
+      Direct debit of GBP 7.05 on 2027-03-08
+
+      Dear Bo Berg,
+
+      Acme Water will collect GBP 7.05 from your account by direct debit on 2027-03-08.
+
+      If the date or the amount changes, you'll get a new notice first.
+
+      This is notice 2. It replaces any earlier notice of collection 3.
+      """
+    expect inbox(since, "ann@example.com") == [to_ann] and inbox(since, "bo@example.net") == [to_bo]
+    expect since.outgoing_calls("MAIL").size == 2
+    expect since.outgoing_calls("MAIL")
+      .all(sent => sent.header("from").contains("billing@acme.example"))
+  })
+}
+
+test "the tolerance is given in the mandate's currency too" {
+  with_server(() => {
+    since = checkpoint()
+    id = add_collection(add_mandate(anns_mandate.replace("EUR", "CHF")), 10_000, 4)
+    expect reaches(id, "noticed", 4)
+    expect inbox(since, "ann@example.com") is [only] and only.contains("up to CHF 2.50.")
+  })
+}
+
+// A mailbox hides a mail whose id it has seen.
+test "no two notices share a message id, even if they give the same amount and date" {
+  with_server(() => {
+    (since, ann) = (checkpoint(), add_mandate())
+    id = add_collection(ann, 10_000, 4)
+    expect reaches(id, "noticed", 4)
+    for (amount_cents, day) in [(20_000, 4), (20_000, 5), (10_000, 4)] {
+      expect revise(id, amount_cents, day).text_at("status") == "awaiting_notice"
+      expect reaches(id, "noticed", day)
+    }
+
+    expect bounce(4).text_at("status") == "held"
+      and set_email(ann, "ann@example.com").status() == 200
+    expect reaches(id, "noticed", 4) and reaches(add_collection(ann, 10_000, 4), "noticed", 4)
+
+    message_ids = since.outgoing_calls("MAIL").map(sent => sent.header("message-id"))
+    expect message_ids.size == 6 and Set.of(message_ids).size == 6
+  })
+}
+
+test "a notice that the relay puts off or never confirms is neither delivered nor bounced" {
+  with_server(() => {
+    set_peer("smtp", each(:status(421), :status(451), :drop, :stall))
+    id = add_collection(add_mandate(), 10_000, 4)
+    wait(30s)
+    expect state(id) == "awaiting_notice 2027-03-04"
+    expect business().get("/collections/{id}/notices").text_at("items.0.delivery") == "unconfirmed"
+  })
+}
