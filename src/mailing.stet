@@ -31,8 +31,21 @@ fn begin(edit tx: Tx, due: Due, _was_cut_short: Bool) -> Letter? {
 
 type Outcome = accepted(notice_id: Int, at: Moment) | refused(notice_id: Int)
 
-// Fails if another try may do better. The time is read after the answer, so it's never too early.
+// Fails if another try may do better.
 fn send(letter: Letter) -> Outcome {
+  claim before Mailroom.send(sent) { sent == letter }
+
+  // The notice period is counted from `at`, so that's read after the relay has taken the mail.
+  claim if succeeds and result is :accepted(notice_id, at) {
+    notice_id == letter.notice_id
+      and Mailroom.send returned :accepted
+      and after Mailroom.send returned :accepted { Clock.now returned at }
+  }
+
+  claim if succeeds and result is :refused(notice_id) {
+    notice_id == letter.notice_id and Mailroom.send returned :refused
+  }
+
   match Mailroom.send(letter) {
     :accepted => :accepted(letter.notice_id, Clock.now())
     :refused => :refused(letter.notice_id)

@@ -26,6 +26,8 @@ pub fn from_settings() -> SmtpMailroom {
 
 pub SmtpMailroom is Mailroom {
   fn send(self, letter: Letter) -> Mailroom.send {
+    claim if result is :accepted { mail.try_send_smtp returned :done(_) }
+
     // A mailbox can hide a second copy by this key. It has the terms as well as the id, since an id
     // is used again after a backup is restored.
     key = "notice-{letter.notice_id}-{letter.notice.date}-{letter.notice.amount_cents}"

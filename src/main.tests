@@ -10,7 +10,8 @@ import ./samples { march }
 
 import ./steps {
   test_keys, with_server, business, anns_mandate, add_mandate, terms, add_collection, revise,
-  bounce, set_email, cancel, state, reaches, go_to, subjects, debits, noticed_collection,
+  bounce, set_email, cancel, state, reaches, go_to, go_to_moment, subjects, debits,
+  noticed_collection,
 }
 
 with scenarios
@@ -339,6 +340,27 @@ test "a relay that takes minutes to confirm gets the notice once" {
     set_peer("smtp", :slow(3m))
     id = add_collection(add_mandate(), 10_000, 4)
     expect reaches(id, "noticed", 4, 5m) and subjects(since).size == 1
+  })
+}
+
+test "a notice that the relay accepts after midnight counts from the new day" {
+  with_server(() => {
+    since = checkpoint()
+    go_to_moment(march(2).start_of_day() - 10s)
+    set_peer("smtp", :slow(20s))
+    id = add_collection(add_mandate(), 10_000, 4)
+    expect reaches(id, "noticed", 5, 2m)
+    expect subjects(since)
+      == ["Direct debit of EUR 100.00 on 2027-03-04", "Direct debit of EUR 100.00 on 2027-03-05"]
+    expect business()
+      .get("/collections/{id}/notices")
+      .text_at("items.0.sent_at")
+      .starts_with("2027-03-02T00:00")
+
+    go_to(4)
+    expect consistently(3s, () => debits().is_empty())
+    go_to(5)
+    expect reaches(id, "submitted", 5) and debits() == ["10000 2027-03-05"]
   })
 }
 

@@ -79,11 +79,14 @@ pub fn reaches(id: Int, status: Str, day: Int, limit: Duration = 30s) -> Bool {
   becomes_true(limit, () => state(id) == "{status} {march(day)}")
 }
 
-// Moves the clock on to 09:00 on a day in March, unless that has passed.
-pub fn go_to(day: Int) {
-  ahead = march(day).start_of_day() + 9h - Moment.from_ms(checkpoint().at)
+// Moves the clock on, unless that moment has passed.
+pub fn go_to_moment(moment: Moment) {
+  ahead = moment - Moment.from_ms(checkpoint().at)
   if ahead > 0s { move_clock(ahead) }
 }
+
+// Goes to 09:00 on a day in March.
+pub fn go_to(day: Int) { go_to_moment(march(day).start_of_day() + 9h) }
 
 pub fn subjects(since: Checkpoint) -> List<Text> {
   since.outgoing_calls("MAIL").map(sent => sent.header("subject"))
