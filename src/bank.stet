@@ -22,6 +22,8 @@ pub data SimulatedBank {}
 pub SimulatedBank is Bank {
   fn submit(self, debit: Debit) -> Bank.submit {
     db.transaction(tx => {
+      claim before db.Tx.execute { last Clock.now returned now and time.date(now) == debit.date }
+
       now = Clock.now()
       if time.date(now) != debit.date { return Bank.submit.wrong_day }
       tx.execute("""

@@ -29,6 +29,16 @@ fn begin(edit tx: Tx, due: Due, _was_cut_short: Bool) -> BankCall? {
 
 // Returns whether the bank has the debit. If that's in doubt it fails, and the job begins again.
 fn call_bank(call: BankCall) -> Bool {
+  claim before Bank.submit(debit) { call == :submit(debit) }
+  claim before Bank.look_up(collection_id) { call == :look_up(collection_id) }
+
+  // A collection that the bank lacks is charged another day, so nothing less than a look-up will
+  // do.
+  claim if succeeds and not result { Bank.look_up returned :missing }
+  claim if succeeds and result {
+    Bank.submit returned :accepted | :cut_short(:accepted) or Bank.look_up returned :found
+  }
+
   match call {
     :submit(debit) => match Bank.submit(debit) {
       :accepted | :cut_short(:accepted) => true
