@@ -156,6 +156,13 @@ pub fn Plan.draft_notice(
       and drafted.notice_id == letter.notice_id
   }
 
+  // It's this collection's notice, and goes to the mandate's payer with the mandate's terms.
+  claim if succeeds and result is some(letter) {
+    letter.notice.collection_id == id
+      and letter.notice.email == @mandate.email
+      and letter.mandate == @mandate
+  }
+
   @reschedule(id, calendar, now)
   var found = @collection(id)
   if found.status != :awaiting_notice { return none }

@@ -12,6 +12,7 @@ import server/tables
 import ./calendar { Calendar }
 import ./plan { Plan }
 import ./mandate { Mandate }
+import ./notice { Notice }
 
 pub type Mandates {}
 Mandates is tables.Shared { name = "mandate" }
@@ -120,13 +121,27 @@ fn keep_rules<T: Owned>(
       and plan.mandate.currency == (old plan).mandate.currency
   }
 
-  // Nor does what a notice said, and one that has bounced never counts as delivered again.
+  // Nor does what a notice said, whose it is or where it went. Its time of sending is set as it's
+  // delivered and at no other time, and one that has bounced never counts as delivered again.
   claim every id: Int {
     if succeeds and (old plan).notices.get(id) is some(was) {
       plan.notices.get(id) is some(kept)
-        and kept.amount_cents == was.amount_cents
-        and kept.date == was.date
-        and (was.delivery != :bounced or kept.delivery == :bounced)
+        and kept == Notice { ..was, delivery: kept.delivery, sent_at: kept.sent_at }
+        and (kept.delivery == was.delivery
+          or was.delivery == :unconfirmed
+          or kept.delivery == :bounced)
+        and (kept.sent_at == was.sent_at
+          or (was.delivery == :unconfirmed and kept.delivery == :delivered))
+    }
+  }
+
+  // A new notice hasn't been sent yet. It's addressed to the payer, and is its collection's latest.
+  claim every id: Int {
+    if succeeds and plan.notices.get(id) is some(added) and not (old plan).notices.has(id) {
+      added.delivery == :unconfirmed
+        and added.sent_at is none
+        and added.email == plan.mandate.email
+        and plan.collections.get(added.collection_id)?.notice_id == id
     }
   }
 
