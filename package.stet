@@ -6,7 +6,7 @@ limits src/main.stet
   may connect to $DATABASE_URL
   may connect to $SMTP
 
-  only src/mailing may use src/mailroom.Mailroom.send
-  only src/submitting may use src/bank.Bank.submit
+  only src/mailing may use src/mailroom.Mailroom.send, src/store.record_delivery
+  only src/submitting may use src/bank.Bank.submit, src/store.end_submission
   only src/store may use server/tables
   only src/store may use db.unchecked

@@ -4,7 +4,7 @@ import server/db { Tx }
 import server/jobs
 import server/jobs_sql
 import ./mailroom { Mailroom }
-import ./plan { Letter }
+import ./plan { Letter, Plan }
 import ./store { Due }
 
 pub fn run() {
@@ -56,9 +56,15 @@ fn send(letter: Letter) -> Outcome {
 }
 
 fn save(edit tx: Tx, found: Due?, outcome: Outcome) {
+  claim before Plan.record_delivery(_, notice_id, sent_at, _, _) {
+    outcome == :accepted(notice_id, sent_at)
+  }
+
   due = found else panic("collections are never deleted")
-  store.update_due(edit tx, due, (plan, calendar, now) => match outcome {
-    :accepted(notice_id, at) => plan.record_delivery(notice_id, at, calendar, now)
-    :refused(notice_id) => plan.record_bounce(notice_id, calendar, now)
-  })
+  match outcome {
+    :accepted(notice_id, at) => store.record_delivery(edit tx, due, notice_id, at)
+    :refused(notice_id) => store.update_due(edit tx, due, (plan, calendar, now) => {
+      plan.record_bounce(notice_id, calendar, now)
+    })
+  }
 }

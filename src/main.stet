@@ -23,6 +23,8 @@ import ./submitting
 claim never uses Db.write except [
   store.update,
   store.update_due,
+  store.record_delivery,
+  store.end_submission,
   store.add_mandate,
   SimulatedBank.submit,
 ]

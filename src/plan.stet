@@ -194,6 +194,16 @@ pub fn Plan.record_delivery(
   calendar: Calendar,
   now: Moment,
 ) {
+  claim if succeeds and (old self).notices.get(notice_id)?.delivery == :unconfirmed {
+    @notices.get(notice_id) is some(sent)
+      and sent.delivery == :delivered
+      and sent.sent_at == sent_at
+  }
+
+  claim every other: Int {
+    if other != notice_id { @notices.get(other) == (old self).notices.get(other) }
+  }
+
   edit sent = @notices.get(notice_id) else fail error.not_found()
   if sent.delivery == :unconfirmed {
     sent.delivery = :delivered
@@ -326,6 +336,11 @@ pub fn Plan.begin_submission(edit self, id: Int, calendar: Calendar, now: Moment
 
 // If the bank never got the debit, its date has passed, so it needs a new notice.
 pub fn Plan.end_submission(edit self, id: Int, bank_has_it: Bool, calendar: Calendar, now: Moment) {
+  claim if succeeds { (@collections.get(id)?.status == :submitted) == bank_has_it }
+  claim every other: Int {
+    if other != id { @collections.get(other) == (old self).collections.get(other) }
+  }
+
   edit found = @collections.get(id) else fail error.not_found()
   if found.status != :submitting { fail error.other("only its own job ends a submission") }
   found.status = if bank_has_it {

@@ -1,5 +1,5 @@
-// The tables. Other modules can read them, but change a plan only through `update`
-// or `update_due`.
+// The tables. Other modules can read them, but change a plan only through `update`, `update_due`,
+// `record_delivery` or `end_submission`.
 import error
 import settings
 import sql
@@ -10,6 +10,7 @@ import server/row
 import server/row_ids
 import server/tables
 import ./calendar { Calendar }
+import ./collection { Collection }
 import ./plan { Plan }
 import ./mandate { Mandate }
 import ./notice { Notice }
@@ -114,6 +115,11 @@ fn keep_rules<T: Owned>(
   // A cancelled mandate stays cancelled.
   claim if succeeds and (old plan).mandate.is_cancelled { plan.mandate.is_cancelled }
 
+  // No collection is ever removed.
+  claim every id: Int {
+    if succeeds and (old plan).collections.has(id) { plan.collections.has(id) }
+  }
+
   // The terms that a notice is judged by never change.
   claim if succeeds {
     plan.mandate.notice_days == (old plan).mandate.notice_days
@@ -148,6 +154,31 @@ fn keep_rules<T: Owned>(
   change(edit plan, calendar, now)
 }
 
+// These are proved too, for every change but the two that record the relay's or the bank's answer.
+fn await_answers<T: Owned>(
+  edit plan: Plan,
+  calendar: Calendar,
+  now: Moment,
+  change: pure fn(edit Plan, Calendar, Moment) -> T fails error.Error,
+) -> T {
+  // No notice comes to count as delivered.
+  claim every id: Int {
+    if succeeds and plan.notices.get(id)?.delivery == :delivered {
+      (old plan).notices.get(id)?.delivery == :delivered
+    }
+  }
+
+  // A collection that the bank may have isn't cancelled, revised or opened again. It keeps its
+  // date too, since the bank's answer is only final once that's over.
+  claim every id: Int {
+    if succeeds and (old plan).collections.get(id) is some(was) and was.status == :submitting {
+      plan.collections.get(id) is some(kept) and kept == Collection { ..was, due_at: kept.due_at }
+    }
+  }
+
+  change(edit plan, calendar, now)
+}
+
 // Locks and loads a mandate's plan, and saves what `change` does to it. Returns what `change`
 // returns, and the plan as it's now stored.
 pub fn update<T: Owned>(
@@ -161,7 +192,9 @@ pub fn update<T: Owned>(
     where mandate_id = {mandate_id} and status not in ('submitted', 'cancelled')
     order by id for no key update
     """)
-  update_plan(edit tx, mandate_id, change)
+  update_plan(edit tx, mandate_id, (plan, calendar, now) => {
+    await_answers(edit plan, calendar, now, change)
+  })
 }
 
 // Like `update`, for a job, which has locked the one collection that it changes.
@@ -170,8 +203,25 @@ pub fn update_due<T: Owned>(
   due: Due,
   change: pure fn(edit Plan, Calendar, Moment) -> T fails error.Error,
 ) -> T {
-  (answer, _) = update_plan(edit tx, due.mandate_id, change)
+  (answer, _) = update_plan(edit tx, due.mandate_id, (plan, calendar, now) => {
+    await_answers(edit plan, calendar, now, change)
+  })
+
   answer
+}
+
+// Saves that the relay accepted one of this collection's notices.
+pub fn record_delivery(edit tx: Tx, due: Due, notice_id: Int, sent_at: Moment) {
+  _ = update_plan(edit tx, due.mandate_id, (plan, calendar, now) => {
+    plan.record_delivery(notice_id, sent_at, calendar, now)
+  })
+}
+
+// Saves the bank's final answer about this collection.
+pub fn end_submission(edit tx: Tx, due: Due, bank_has_it: Bool) {
+  _ = update_plan(edit tx, due.mandate_id, (plan, calendar, now) => {
+    plan.end_submission(due.id, bank_has_it, calendar, now)
+  })
 }
 
 fn update_plan<T: Owned>(

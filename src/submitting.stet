@@ -4,7 +4,7 @@ import server/db { Tx }
 import server/jobs
 import server/jobs_sql
 import ./bank { Bank }
-import ./plan { BankCall }
+import ./plan { BankCall, Plan }
 import ./store { Due }
 
 pub fn run() {
@@ -56,8 +56,10 @@ fn call_bank(call: BankCall) -> Bool {
 }
 
 fn save(edit tx: Tx, found: Due?, bank_has_it: Bool) {
+  claim before Plan.end_submission(_, id, has_it, _, _) {
+    found?.id == id and has_it == bank_has_it
+  }
+
   due = found else panic("collections are never deleted")
-  store.update_due(edit tx, due, (plan, calendar, now) => {
-    plan.end_submission(due.id, bank_has_it, calendar, now)
-  })
+  store.end_submission(edit tx, due, bank_has_it)
 }
