@@ -74,6 +74,14 @@ pub fn Collection.reschedule(
       and calendar.is_first_allowed(@date, @requested_date, time.date(sent_at), mandate.notice_days)
   }
 
+  // It's left with no job only after a bounce, and goes to the bank as its day begins.
+  claim match @status {
+    :awaiting_notice => @due_at is not none
+    :noticed => @due_at == @date.start_of_day()
+    :held => latest is some(notice) and notice.delivery == :bounced
+    else => false
+  }
+
   today = time.date(now)
   if latest is some(notice) and notice.date >= today and @is_covered_by(notice, mandate, calendar) {
     @status = :noticed

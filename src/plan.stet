@@ -53,6 +53,11 @@ pub fn Plan.add_collection(
   calendar: Calendar,
   now: Moment,
 ) {
+  claim succeeds
+    == (not @mandate.is_cancelled
+      and date >= time.date(now)
+      and (old self).collections.size < 2_000)
+
   if @mandate.is_cancelled {
     fail error.conflict("That mandate has been cancelled.", code: "cancelled")
   }
@@ -77,6 +82,19 @@ pub fn Plan.revise_collection(
   calendar: Calendar,
   now: Moment,
 ) {
+  claim succeeds
+    == ((old self).collections.get(id) is some(was)
+      and was.status.is_open
+      and (date is none
+        or date == was.requested_date
+        or (date is some(moved) and moved >= time.date(now))))
+
+  claim if succeeds and (old self).collections.get(id) is some(was) {
+    @collections.get(id) is some(revised)
+      and revised.amount_cents == (amount_cents else was.amount_cents)
+      and revised.requested_date == (date else was.requested_date)
+  }
+
   edit found = @collections.get(id) else fail error.not_found()
   if found.status == :cancelled {
     fail error.conflict("That collection has been cancelled.", code: "cancelled")
@@ -95,6 +113,8 @@ pub fn Plan.revise_collection(
 
 pub fn Plan.cancel_collection(edit self, id: Int) {
   claim if succeeds { @collections.get(id)?.status == :cancelled }
+  claim succeeds
+    == ((old self).collections.get(id) is some(was) and was.status is not :submitting | :submitted)
 
   edit found = @collections.get(id) else fail error.not_found()
   if found.status == :cancelled { return }
@@ -163,6 +183,11 @@ pub fn Plan.draft_notice(
       and letter.mandate == @mandate
   }
 
+  // A collection that's left waiting for a notice gets one.
+  claim if succeeds {
+    (result is not none) == (@collections.get(id)?.status == :awaiting_notice)
+  }
+
   @reschedule(id, calendar, now)
   var found = @collection(id)
   if found.status != :awaiting_notice { return none }
@@ -202,6 +227,12 @@ pub fn Plan.record_delivery(
 
   claim every other: Int {
     if other != notice_id { @notices.get(other) == (old self).notices.get(other) }
+  }
+
+  claim every id: Int {
+    if (old self).collections.get(id) is some(was) and not was.status.is_open {
+      @collections.get(id) == some(was)
+    }
   }
 
   edit sent = @notices.get(notice_id) else fail error.not_found()
@@ -293,6 +324,32 @@ pub fn Plan.begin_submission(edit self, id: Int, calendar: Calendar, now: Moment
         time.date(sent_at),
         @mandate.notice_days,
       )
+  }
+
+  // A collection that has been announced for today, and hasn't moved since, does go to the bank.
+  claim if (old self).collections.get(id) is some(was)
+      and was.status is :noticed | :submitting
+      and not @mandate.is_cancelled
+      and (old self).has_announced(id, was.amount_cents, time.date(now), calendar)
+      and was.notice_id is some(notice_id)
+      and (old self).notices.get(notice_id) is some(told)
+      and told.requested_date == was.requested_date
+      and told.sent_at is some(sent_at)
+      and calendar.is_first_allowed(
+        told.date,
+        was.requested_date,
+        time.date(sent_at),
+        @mandate.notice_days,
+      ) {
+    succeeds and result is some(:submit(_))
+  }
+
+  // The bank is only asked whether it has a debit once it can no longer take that debit.
+  claim if succeeds and result is some(:look_up(asked)) {
+    asked == id
+      and (old self).collections.get(id) is some(was)
+      and was.status == :submitting
+      and now >= was.date.start_of_day() + 24h + 10m
   }
 
   // It touches no other collection, and marks this one only if it's announced for today.

@@ -96,24 +96,37 @@ fn keep_rules<T: Owned>(
         and plan.collections.get(id) is some(charged)
         and charged.status == :submitting
         and (old plan).collections.get(id)?.status != :submitting {
-      charged.date == time.date(now)
+      not plan.mandate.is_cancelled
+        and charged.date == time.date(now)
         and plan.has_announced(id, charged.amount_cents, charged.date, calendar)
     }
   }
 
-  // While the bank may have it, it keeps its amount, and it's only marked as submitted from there.
+  // While the bank may have it, it keeps its amount and its notice, and it's only marked as
+  // submitted from there.
   claim every id: Int {
     if succeeds
         and plan.collections.get(id) is some(charged)
         and charged.status is :submitting | :submitted {
       (old plan).collections.get(id) is some(was)
         and charged.amount_cents == was.amount_cents
+        and charged.notice_id == was.notice_id
         and (was.status is :submitting | :submitted or charged.status == :submitting)
     }
   }
 
   // A cancelled mandate stays cancelled.
   claim if succeeds and (old plan).mandate.is_cancelled { plan.mandate.is_cancelled }
+
+  // No change leaves a collection waiting for a job that has no time to run.
+  claim every id: Int {
+    if succeeds
+        and plan.collections.get(id) is some(waiting)
+        and waiting.status is :awaiting_notice | :noticed | :submitting
+        and (old plan).collections.get(id) != some(waiting) {
+      waiting.due_at is not none
+    }
+  }
 
   // No collection is ever removed.
   claim every id: Int {
