@@ -17,7 +17,7 @@
 ## Other rules
 - The notice period is counted in dates, from the day that the notice is sent, and not in hours. A notice that's sent on a weekend or a holiday counts as sent on the next business day.
 - A collection that's requested for a weekend or a holiday falls on the next business day. A date that has passed is refused.
-- A first notice is mailed two business days before it has to be, or at once if that day has passed. A notice that corrects another is mailed at once.
+- A first notice is mailed two business days before it has to be, or at once if that day has passed. A notice that corrects another, or follows one that bounced, is mailed at once.
 - A notice that the relay doesn't take is tried until it does, and the collection is deferred as the days pass. After a crash, a payer may get a notice twice.
 - A collection is submitted just after midnight UTC on its date, and tried all that day. From the first try it can't be cancelled or revised, since the bank may have it.
 - If a collection's day passes without the bank getting it, it gets a new notice and is deferred. It isn't charged late.

@@ -57,9 +57,11 @@ pub fn Collection.may_submit(
 }
 
 // Works out an open collection's status, date and next job, after anything about it has changed.
+// One that's been released from a hold has had a notice, though it has no `latest`.
 pub fn Collection.reschedule(
   edit self,
   latest: Notice?,
+  has_had_notice: Bool,
   mandate: Mandate,
   calendar: Calendar,
   now: Moment,
@@ -98,10 +100,10 @@ pub fn Collection.reschedule(
   }
 
   @status = :awaiting_notice
-  @due_at = if latest is none {
-    calendar.days_before(@date, mandate.notice_days + spare_days).start_of_day()
-  } else {
+  @due_at = if has_had_notice {
     now  // The payer may have been told something that's no longer true.
+  } else {
+    calendar.days_before(@date, mandate.notice_days + spare_days).start_of_day()
   }
 }
 

@@ -29,7 +29,8 @@ fn Plan.latest_notice(self, id: Int) -> Notice? {
 fn Plan.reschedule(edit self, id: Int, calendar: Calendar, now: Moment) {
   var found = @collection(id)
   if not found.status.is_open { return }
-  found.reschedule(@latest_notice(id), @mandate, calendar, now)
+  has_had_notice = @notices.any((_, sent) => sent.collection_id == id)
+  found.reschedule(@latest_notice(id), has_had_notice, @mandate, calendar, now)
   @collections[id] = found
 }
 
@@ -68,7 +69,7 @@ pub fn Plan.add_collection(
   }
 
   var added = Collection { amount_cents, requested_date: date, date }
-  added.reschedule(none, @mandate, calendar, now)
+  added.reschedule(none, has_had_notice: false, @mandate, calendar, now)
   maps.add(edit @collections, added)
 }
 
@@ -139,7 +140,7 @@ pub fn Plan.set_email(edit self, take email: Email, calendar: Calendar, now: Mom
   for _, edit waiting in @collections {
     if waiting.status != :held { continue }
     waiting.notice_id = none
-    waiting.reschedule(none, @mandate, calendar, now)
+    waiting.reschedule(none, has_had_notice: true, @mandate, calendar, now)
   }
 }
 
@@ -206,6 +207,7 @@ pub fn Plan.draft_notice(
 
   maps.insert(edit @notices, new_id, draft)
   found.notice_id = new_id
+  found.due_at = now  // A change to the holidays may have just put its time off.
   @collections[id] = found
   Letter { notice_id: new_id, notice: draft, mandate: @mandate }
 }

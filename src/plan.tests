@@ -127,6 +127,27 @@ test "a bounce from an address that's been replaced leads straight to a new noti
   expect plan.stands(:awaiting_notice, 5)
 }
 
+test "a correction that bounced is due again as soon as the address is set, however far off its date" {
+  var plan = anns_plan(10_000, 4)
+  plan.notify(1)
+  plan.revise(10_000, 31, today: 2)
+  plan.record_bounce(plan.draft(morning(2)), weekdays(), morning(2))
+  plan.set_email(each("ann@example.com", "ann@example.org"), weekdays(), morning(3))
+  expect plan.stands(:awaiting_notice, 31) and plan.collection(1).due_at == morning(3)
+
+  // It stays due if the relay doesn't take it.
+  _ = plan.draft(morning(3))
+  expect plan.collection(1).due_at == morning(3)
+}
+
+test "a first notice that has been tried stays due, though a holiday has since been removed" {
+  var plan = anns_plan(10_000, 12)
+  plan.reschedule(1, Calendar([march(8)]), morning(1))
+  expect plan.collection(1).due_at == march(4).start_of_day()
+  _ = plan.draft(morning(4))
+  expect plan.collection(1).due_at == morning(4)
+}
+
 test "a bounce of a notice that's been replaced changes nothing" {
   var plan = anns_plan(10_000, 4)
   plan.notify(1)

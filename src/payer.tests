@@ -1,0 +1,269 @@
+// Takes a collection through generated changes and outages, and judges each debit by the payer's
+// inbox and by what the business asked for. The judging uses none of the service's records or
+// rules.
+import time { Date }
+import ./calendar { Calendar }
+import ./collection { Collection }
+import ./mandate { Cents, Mandate }
+import ./plan { Debit, Plan }
+import ./samples { march }
+
+type Days = Int where 0 <= it <= 12
+type Period = Int where 1 <= it <= 4
+
+// The tolerance of 2.5% on 19.99 is 49 cents, rounded down.
+table Amount    | cents: Cents {
+  usual         | 1_999
+  a_little_less | 1_950
+  too_little    | 1_949
+  a_little_more | 2_048
+  too_much      | 2_049
+}
+
+type RelayState = works | down | loses_replies | refuses | answers_next_day
+type BankState = works | down | loses_replies
+
+type Step =
+  | set_amount(Amount)
+  | move(Days)
+  | cancel(whole_mandate: Bool)
+  | bounce(is_latest: Bool)
+  | set_email(is_new: Bool)
+  | toggle_holiday(Days)
+  | set_relay(RelayState)
+  | set_bank(BankState)
+  | work(Days)
+  | miss_a_day
+
+data Mail { notice_id: Int, amount_cents: Int, date: Date, arrived_on: Date }
+
+data World {
+  plan: Plan,
+  period: Period,
+  wanted_cents: Int,
+  wanted_date: Date,
+  now: Moment = march(1).start_of_day() + 9h,
+  holidays: List<Date> = [],
+  relay: RelayState = :works,
+  bank: BankState = :works,
+  inbox: List<Mail> = [],
+  bounced: Set<Int> = Set(),
+  is_cancelled: Bool = false,
+  charged_on: Date? = none,
+}
+
+const id = 1
+
+fn World.new(period: Period, ahead: Days) -> World {
+  mandate = Mandate {
+    payer_name: "Ann",
+    email: "ann@example.com",
+    currency: "EUR",
+    notice_days: period,
+    tolerance_percent: 2.5,
+  }
+
+  (wanted_cents, wanted_date) = (Amount.usual.cents, march(1 + ahead))
+  var only = Collection {
+    amount_cents: wanted_cents,
+    requested_date: wanted_date,
+    date: wanted_date,
+  }
+
+  only.reschedule(none, has_had_notice: false, mandate, Calendar([]), march(1).start_of_day() + 9h)
+  World {
+    plan: Plan { mandate, collections: Map.of_pairs([(id, only)]) },
+    period,
+    wanted_cents,
+    wanted_date,
+  }
+}
+
+fn World.today(self) -> Date { time.date(@now) }
+fn World.in_days(self, days: Days) -> Date { time.date(@now + 24h * days) }
+fn World.calendar(self) -> Calendar { Calendar(@holidays) }
+fn World.stored(self) -> Collection { @plan.collections[id] }
+fn World.is_due(self) -> Bool { @stored().due_at is some(due_at) and due_at <= @now }
+
+// ## The rules
+
+fn World.is_business_day(self, day: Date) -> Bool { day.weekday() <= 5 and not @holidays.has(day) }
+
+fn World.is_in_time(self, mail: Mail, day: Date) -> Bool {
+  passed =
+    mail.arrived_on.through(day).count(earlier => earlier < day and @is_business_day(earlier))
+  @is_business_day(day) and passed >= @period
+}
+
+fn World.judge(self, debit: Debit) {
+  latest = @inbox.last() else panic("the payer has been told nothing")
+  expect not @is_cancelled and not @bounced.has(latest.notice_id)
+  expect debit.date == @today() and debit.date == latest.date
+  expect @wanted_date.through(debit.date).first_where(day => @is_in_time(latest, day)) == debit.date
+  expect debit.amount_cents == @wanted_cents
+  expect (debit.amount_cents - latest.amount_cents).abs() <= latest.amount_cents * 25 / 1_000
+
+  // The bank only drops a repeat that comes on the same day.
+  expect @charged_on is none or @charged_on == debit.date
+}
+
+// ## The jobs
+
+fn World.run_mailing(edit self) {
+  if @stored().status != :awaiting_notice or not @is_due() { return }
+  letter = @plan.draft_notice(id, @plan.notices.size + 1, @calendar(), @now) else return
+  notice_id = letter.notice_id
+  match @relay {
+    :down => return
+    :refuses => return @plan.record_bounce(notice_id, @calendar(), @now)
+    :answers_next_day => @now += 24h
+    :works | :loses_replies => {}
+  }
+
+  @inbox.push(Mail {
+    notice_id,
+    amount_cents: letter.notice.amount_cents,
+    date: letter.notice.date,
+    arrived_on: @today(),
+  })
+
+  if @relay != :loses_replies { @plan.record_delivery(notice_id, @now, @calendar(), @now) }
+}
+
+fn World.run_submitting(edit self) {
+  if @stored().status is not :noticed | :submitting or not @is_due() { return }
+  call = @plan.begin_submission(id, @calendar(), @now) else return
+  if call is :submit(debit) {
+    @judge(debit)
+    if @bank != :down { @charged_on = debit.date }
+  }
+
+  if @bank == :works {
+    @plan.end_submission(id, @charged_on is not none, @calendar(), @now)
+  }
+}
+
+// Runs the jobs today, and on each of the next `days`.
+fn World.work(edit self, days: Int) {
+  for day in 0..=days {
+    if day > 0 { @now += 24h }
+    @run_submitting()
+    @run_mailing()
+  }
+}
+
+// ## The business
+
+fn World.revise(edit self, amount_cents: Cents?, date: Date?) {
+  @plan.revise_collection(id, amount_cents, date, @calendar(), @now) catch _ { return }
+  expect @charged_on is none
+  @wanted_cents = amount_cents else @wanted_cents
+  @wanted_date = date else @wanted_date
+}
+
+fn World.cancel(edit self, whole_mandate: Bool) {
+  if whole_mandate {
+    @plan.cancel_mandate()
+  } else {
+    @plan.cancel_collection(id) catch _ { return }
+    expect @charged_on is none
+  }
+
+  @is_cancelled = true
+}
+
+fn World.bounce(edit self, is_latest: Bool) {
+  mail = (if is_latest { @inbox.last() } else { @inbox.first() }) else return
+  @plan.record_bounce(mail.notice_id, @calendar(), @now)
+  @bounced.add(mail.notice_id)
+}
+
+fn World.set_email(edit self, is_new: Bool) {
+  email = if is_new { "ann{@plan.notices.size}@example.org" } else { @plan.mandate.email }
+  @plan.set_email(email, @calendar(), @now)
+}
+
+fn World.step(edit self, step: Step) {
+  match step {
+    :set_amount(amount) => @revise(amount.cents, none)
+    :move(days) => @revise(none, @in_days(days))
+    :cancel(whole_mandate) => @cancel(whole_mandate)
+    :bounce(is_latest) => @bounce(is_latest)
+    :set_email(is_new) => @set_email(is_new)
+    :toggle_holiday(days) => {
+      date = @in_days(days)
+      if @holidays.find(date) is some(at) { _ = @holidays.remove(at) } else { @holidays.push(date) }
+    }
+    :set_relay(state) => @relay = state
+    :set_bank(state) => @bank = state
+    :work(days) => @work(days)
+    :miss_a_day => @now += 24h
+  }
+
+  // A payer who may have been told something that's no longer true doesn't wait for the correction.
+  if @stored().status == :awaiting_notice and not @inbox.is_empty() { expect @is_due() }
+}
+
+// Once the relay and the bank work again, the collection ends as the business meant it to.
+fn World.finish(edit self) {
+  @relay = :works
+  @bank = :works
+  @work(1)
+  @set_email(is_new: false)
+  @work(60)
+  if @charged_on is none {
+    expect @is_cancelled and @stored().status == :cancelled
+  } else {
+    expect @stored().status == :submitted and @stored().date == @charged_on
+  }
+}
+
+test "whatever happens first, a payer is charged once, and as they were told" (
+  period: Period,
+  ahead: Days,
+  steps: List<Step>,
+) {
+  var world = World(period, ahead)
+  for step in steps { world.step(step) }
+  world.finish()
+}
+
+// Generated steps seldom come while a debit is in doubt, or in the order that holds a collection.
+const next_steps: List<Step> = [
+  :set_amount(:a_little_more),
+  :set_amount(:too_much),
+  :move(0),
+  :move(12),
+  :cancel(false),
+  :cancel(true),
+  :bounce(true),
+  :set_email(false),
+  :set_email(true),
+  :toggle_holiday(0),
+  :toggle_holiday(1),
+  :set_relay(:down),
+  :set_relay(:loses_replies),
+  :set_relay(:refuses),
+  :set_relay(:answers_next_day),
+  :set_bank(:works),
+  :work(0),
+  :work(1),
+  :miss_a_day,
+]
+
+test "so they are after any three steps, once they've been told or their debit is in doubt" {
+  (bank, days) = each((BankState.works, 0), (BankState.down, 3), (BankState.loses_replies, 3))
+  var start = World(3, 3)
+  start.bank = bank
+  start.work(days)
+  expect start.stored().status == if days == 0 { :noticed } else { :submitting }
+  for first in next_steps {
+    for second in next_steps {
+      for third in next_steps {
+        var world = copy start
+        for step in [first, second, third] { world.step(step) }
+        world.finish()
+      }
+    }
+  }
+}
