@@ -2,7 +2,7 @@
 import keys { FakeKeys }
 import server/scenarios {
   Checkpoint, Reply, TestClient, anonymous, as_user, becomes_true, checkpoint, consistently, kill,
-  last_as_reply, mail_relay_address, move_clock, set_peer, start, wait,
+  last_as_reply, mail_relay_address, move_clock, served_routes, set_peer, start, wait,
 }
 import sim
 import tasks
@@ -53,22 +53,35 @@ test "every route needs the token" {
       anonymous(),
       as_user("eve").with_header("authorization", "Bearer a wrong guess"),
     ] {
-      for path in [
-        "/mandates", "/mandates/1", "/collections", "/collections/1", "/collections/1/notices",
-        "/bank/debits",
-      ] {
-        expect stranger.get(path).status() == 401
-      }
-
-      expect stranger.put("/mandates/1/email", "\{}").status() == 401
-      expect stranger.patch("/collections/1", "\{}").status() == 401
-      for path in [
-        "/mandates", "/mandates/1/collections", "/collections/1/cancel", "/notices/1/bounce",
-        "/mandates/1/cancel",
-      ] {
-        expect stranger.post(path, "\{}").status() == 401
+      for (method, pattern) in served_routes() {
+        path = pattern.split('/')
+          .map(part => if part.starts_with(":") { "1" } else { "{part}" })
+          .join("/")
+        status = stranger.call(method, path, if method == "GET" { "" } else { "\{}" }).status()
+        expect status == if path == "/healthz" { 200 } else { 401 }
       }
     }
+
+    expect served_routes().size >= 14
+  })
+}
+
+test "the server doesn't start with a holiday that it can't use" {
+  with_server(() => {
+    kill()
+    since = checkpoint()
+    start(["HOLIDAYS=2027-03-26,{each("2027-02-30", "29/03/2027", "9999-12-31")}"])
+    expect since.exit_codes() == [2] and since.was_logged("HOLIDAYS")
+  })
+}
+
+test "the server doesn't start with a token that could be guessed"
+    with Keys, KeyChecks =
+      FakeKeys.with_keys([("DATABASE_URL", "".bytes), ("API_TOKEN", "fifteen bytes..".bytes)]) {
+  with_server(autostart: false, () => {
+    since = checkpoint()
+    start([])
+    expect since.exit_codes() == [2] and since.was_logged("API_TOKEN")
   })
 }
 

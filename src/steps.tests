@@ -27,10 +27,11 @@ pub fn test_settings() -> List<Text> {
 }
 
 // Runs the real server, with its own mailroom and bank.
-pub fn with_server(scene: fn()) {
+pub fn with_server(autostart: Bool = true, scene: fn()) {
   test_db.run(
     main.main,
     database.Migrations.steps,
+    autostart,
     settings: test_settings().map(setting => setting[..]),
     scene,
   )
