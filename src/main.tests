@@ -9,8 +9,8 @@ import tasks
 import ./samples { march }
 
 import ./steps {
-  test_keys, with_server, business, anns_mandate, add_mandate, terms, add_collection, revise,
-  bounce, set_email, cancel, state, reaches, go_to, go_to_moment, subjects, debits,
+  test_keys, with_server, business, anns_mandate, bos_mandate, add_mandate, terms, add_collection,
+  revise, bounce, set_email, cancel, state, reaches, go_to, go_to_moment, subjects, debits,
   noticed_collection,
 }
 
@@ -374,6 +374,40 @@ test "a notice that the relay accepts after midnight counts from the new day" {
     expect consistently(3s, () => debits().is_empty())
     go_to(5)
     expect reaches(id, "submitted", 5) and debits() == ["10000 2027-03-05"]
+  })
+}
+
+test "each mandate's collections follow its own terms, and are charged in its own currency" {
+  with_server(() => {
+    (ann, bo) = (add_mandate(), add_mandate(bos_mandate))
+    (anns, bos) = (add_collection(ann, 10_000, 8), add_collection(bo, 20_000, 8))
+    expect reaches(anns, "noticed", 8) and reaches(bos, "noticed", 8)
+    go_to(2)
+    expect revise(anns, 10_001, 8).status() == 200 and revise(bos, 20_001, 8).status() == 200
+    expect reaches(bos, "noticed", 9)
+    go_to(8)
+    expect reaches(anns, "submitted", 8)
+    go_to(9)
+    expect reaches(bos, "submitted", 9) and debits() == ["10001 2027-03-08", "20001 2027-03-09"]
+
+    taken = business().get("/bank/debits")
+    expect taken.text_at("items.0.currency") == "EUR" and taken.text_at("items.1.currency") == "GBP"
+    expect business().get("/collections/{bos}/notices").int_at("items.size") == 2
+  })
+}
+
+test "a notice is still tried after the relay has been down for a week" {
+  with_server(() => {
+    set_peer("smtp", :down)
+    id = add_collection(add_mandate(), 10_000, 4)
+    for day in 1..=7 {
+      go_to(day)
+      wait(5s)
+    }
+
+    set_peer("smtp", :ok)
+    go_to(8)
+    expect reaches(id, "noticed", 11, 2m)
   })
 }
 

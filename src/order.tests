@@ -12,9 +12,10 @@ import ./database
 import ./mailroom { Mailroom }
 import ./main
 import ./plan { Debit, Letter }
+import ./samples { march }
 import ./steps {
-  add_collection, add_mandate, bounce, business, cancel, go_to, noticed_collection, reaches, revise,
-  set_email, state, test_keys, test_settings,
+  add_collection, add_mandate, bounce, business, cancel, go_to, go_to_moment, noticed_collection,
+  reaches, revise, set_email, state, test_keys, test_settings,
 }
 
 // The day on which each notice first arrived.
@@ -33,12 +34,16 @@ shared type FakeBank {
   taken: Map<Int, Int> = Map(),
   is_down: Bool = false,
   loses_replies: Bool = false,
+  clock_error: Duration = 0s,
 }
 
 FakeBank is Bank {
   fn submit(edit self, debit: Debit) -> Bank.submit {
     if @is_down or sim.should_fail("bank is down") { return :unavailable }
-    if debit.date != time.date(Clock.now()) or sim.should_fail("bank's clock") { return :wrong_day }
+    if debit.date != time.date(Clock.now() + @clock_error) or sim.should_fail("bank's clock") {
+      return :wrong_day
+    }
+
     expect @taken.get_or_insert(debit.collection_id, debit.amount_cents) == debit.amount_cents
     if @loses_replies { :unavailable } else { :accepted }
   }
@@ -164,5 +169,64 @@ test "if the bank's replies are lost all day, the collection isn't charged again
     expect reaches(id, "submitting", 4) and Bank.taken.size == 1
     go_to(5)
     expect reaches(id, "submitted", 4, 2m) and Mailroom.send.calls.size == 1
+  })
+}
+
+test "if the bank refuses a repeat because its day has ended, the collection isn't charged again" {
+  with_server(() => {
+    id = noticed_collection(4)
+    Bank.loses_replies = true
+    pass_days(4, 4)
+    Bank.clock_error = 5m
+    go_to_moment(march(5).start_of_day() - 2m)
+    expect becomes_true(1m, () => Bank.submit returned :wrong_day)
+    expect reaches(id, "submitting", 4)
+    go_to(5)
+    expect reaches(id, "submitted", 4, 2m) and Mailroom.send.calls.size == 1
+  })
+}
+
+test "a debit stays in doubt for as long as the bank can't say whether it has it" {
+  with_server(() => {
+    id = noticed_collection(4)
+    Bank.loses_replies = true
+    pass_days(4, 4)
+    Bank.is_down = true
+    pass_days(5, 12)
+    expect Bank.look_up returned :unavailable and reaches(id, "submitting", 4)
+    expect revise(id, 1, 20).status() == 409 and cancel(id).status() == 409
+    Bank.is_down = false
+    expect reaches(id, "submitted", 4, 2m) and Mailroom.send.calls.size == 1
+  })
+}
+
+test "a notice that the mailroom refuses announces nothing" {
+  with_server(() => {
+    Mailroom.send.answer_next(:refused)
+    id = add_collection(add_mandate(), 10_000, 4)
+    pass_days(1, 5)
+    expect reaches(id, "held", 4) and Bank.submit never called
+  })
+}
+
+test "a bounce or a mandate's cancellation that races the job stops the debit, or says it's too late" {
+  set_time_limit(5m)
+  with_server(() => {
+    id = noticed_collection(4)
+    is_bounce = each(true, false)
+    go_to(4)
+    was_stopped = simulate(only: [], () => {
+      wait(100ms * Sim.below(10))
+      if is_bounce {
+        bounce(1).text_at("status") == "held"
+      } else {
+        expect business().post("/mandates/1/cancel", "").status() == 200
+        state(id) == "cancelled 2027-03-04"
+      }
+    })
+
+    wait(2s)
+    expect (Bank.submit never called) == was_stopped
+    expect (state(id) == "submitted 2027-03-04") == not was_stopped
   })
 }
