@@ -60,6 +60,8 @@ fn save(edit tx: Tx, found: Due?, outcome: Outcome) {
     outcome == :accepted(notice_id, sent_at)
   }
 
+  claim before Plan.record_bounce(_, notice_id, _, _) { outcome == :refused(notice_id) }
+
   due = found else panic("collections are never deleted")
   match outcome {
     :accepted(notice_id, at) => store.record_delivery(edit tx, due, notice_id, at)

@@ -28,14 +28,21 @@ pub SmtpMailroom is Mailroom {
   fn send(self, letter: Letter) -> Mailroom.send {
     claim if result is :accepted { mail.try_send_smtp returned :done(_) }
 
-    // A mailbox can hide a second copy by this key. It has the terms as well as the id, since an id
-    // is used again after a backup is restored.
-    key = "notice-{letter.notice_id}-{letter.notice.date}-{letter.notice.amount_cents}"
-    verdict = mail.try_send_smtp(@relay, key, compose(@sender, letter))
+    verdict = mail.try_send_smtp(
+      @relay,
+      mail_key(letter.notice_id, letter.notice),
+      compose(@sender, letter),
+    )
     if verdict is :give_up(_, _) { return :refused }
     jobs.require_sent(verdict) catch e { return :failed(e) }
     :accepted
   }
+}
+
+// A mailbox can hide a second copy by this key. It has the terms as well as the id, since an id is
+// used again after a backup is restored.
+fn mail_key(notice_id: Int, told: notice.Notice) -> Text {
+  "notice-{notice_id}-{told.date}-{told.amount_cents}"
 }
 
 fn money(cents: Int, currency: Str) -> Text {

@@ -1,6 +1,8 @@
 // These scenes read the mail as its payer would.
 import keys
 import server/scenarios { Checkpoint, checkpoint, set_peer, wait }
+import ./notice { Notice }
+import ./samples { march }
 import ./steps {
   add_collection, add_mandate, anns_mandate, bos_mandate, bounce, business, go_to, reaches, revise,
   set_email, state, test_keys, with_server,
@@ -79,6 +81,19 @@ test "no two notices share a message id, even if they give the same amount and d
     message_ids = since.outgoing_calls("MAIL").map(sent => sent.header("message-id"))
     expect message_ids.size == 6 and Set.of(message_ids).size == 6
   })
+}
+
+test "nor do two with other terms, if a restored backup gives them one id" {
+  told = Notice {
+    collection_id: 1,
+    email: "ann@example.com",
+    amount_cents: 100,
+    date: march(4),
+    requested_date: march(4),
+  }
+
+  expect mail_key(1, told) != mail_key(1, Notice { ..told, amount_cents: 101 })
+  expect mail_key(1, told) != mail_key(1, Notice { ..told, date: march(5) })
 }
 
 test "a notice that the relay puts off or never confirms is neither delivered nor bounced" {

@@ -36,6 +36,7 @@ test "a mandate with a bad field is refused" {
       ("ann@example.com", `ann@example.com\r\nBcc: eve@example.com`),
       ("EUR", "eur"),
       (":3,", ":0,"),
+      (":3,", ":366,"),
       ("2.5", "-1"),
       ("2.5", "100.01"),
       ("2.5", "2.555"),
@@ -324,6 +325,23 @@ test "a notice that the relay refuses has bounced, and can be sent to the same a
     set_peer("smtp", :ok)
     expect set_email(1, "ann@example.com").status() == 200
     expect reaches(id, "noticed", 4)
+  })
+}
+
+test "a bounce or a refusal holds that notice's collection, and no other" {
+  with_server(() => {
+    // Mandates, collections and notices are numbered apart, so that a mix-up of their ids shows.
+    (_, _, ann) = (add_mandate(), add_mandate(), add_mandate())
+    (later, bounced) = (add_collection(ann, 100, 31), add_collection(ann, 200, 4))
+    expect reaches(bounced, "noticed", 4)
+    kept = add_collection(ann, 300, 4)
+    expect reaches(kept, "noticed", 4)
+    reply = bounce(1)
+    expect reply.int_at("id") == bounced and reply.text_at("status") == "held"
+
+    set_peer("smtp", :status(550))
+    expect reaches(add_collection(ann, 400, 4), "held", 4)
+    expect state(later) == "awaiting_notice 2027-03-31" and state(kept) == "noticed 2027-03-04"
   })
 }
 

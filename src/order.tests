@@ -34,15 +34,16 @@ shared type FakeBank {
   taken: Map<Int, Int> = Map(),
   is_down: Bool = false,
   loses_replies: Bool = false,
-  clock_error: Duration = 0s,
+  delay_ms: Int = 0,
 }
 
 FakeBank is Bank {
   fn submit(edit self, debit: Debit) -> Bank.submit {
+    // This holds the answer back, but the method runs at once.
+    if @delay_ms > 0 { Sim.delay(@delay_ms) }
+    arrived_on = time.date(Clock.now() + Duration.from_ms(@delay_ms))
     if @is_down or sim.should_fail("bank is down") { return :unavailable }
-    if debit.date != time.date(Clock.now() + @clock_error) or sim.should_fail("bank's clock") {
-      return :wrong_day
-    }
+    if debit.date != arrived_on or sim.should_fail("bank's clock") { return :wrong_day }
 
     expect @taken.get_or_insert(debit.collection_id, debit.amount_cents) == debit.amount_cents
     if @loses_replies { :unavailable } else { :accepted }
@@ -172,13 +173,13 @@ test "if the bank's replies are lost all day, the collection isn't charged again
   })
 }
 
-test "if the bank refuses a repeat because its day has ended, the collection isn't charged again" {
+test "if a repeat reaches the bank after midnight, the collection isn't charged again" {
   with_server(() => {
     id = noticed_collection(4)
     Bank.loses_replies = true
     pass_days(4, 4)
-    Bank.clock_error = 5m
-    go_to_moment(march(5).start_of_day() - 2m)
+    Bank.delay_ms = 8_000
+    go_to_moment(march(5).start_of_day() - 5s)
     expect becomes_true(1m, () => Bank.submit returned :wrong_day)
     expect reaches(id, "submitting", 4)
     go_to(5)
