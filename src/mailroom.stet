@@ -27,6 +27,7 @@ pub fn from_settings() -> SmtpMailroom {
 pub SmtpMailroom is Mailroom {
   fn send(self, letter: Letter) -> Mailroom.send {
     claim if result is :accepted { mail.try_send_smtp returned :done(_) }
+    claim if result is :refused { mail.try_send_smtp returned :give_up(_, _) }
 
     verdict = mail.try_send_smtp(
       @relay,

@@ -184,7 +184,9 @@ pub fn Plan.draft_notice(
       and letter.mandate == @mandate
   }
 
-  // A collection that's left waiting for a notice gets one.
+  // A collection that's left waiting for a notice gets one, and stays due in case this try fails.
+  claim if (old self).collections.has(id) and not (old self).notices.has(new_id) { succeeds }
+  claim if succeeds and result is not none { @collections.get(id)?.due_at == now }
   claim if succeeds {
     (result is not none) == (@collections.get(id)?.status == :awaiting_notice)
   }
@@ -212,6 +214,10 @@ pub fn Plan.draft_notice(
   Letter { notice_id: new_id, notice: draft, mandate: @mandate }
 }
 
+spec fn Plan.has_notice(self, notice_id: Int) -> Bool {
+  @notices.get(notice_id) is some(sent) and @collections.has(sent.collection_id)
+}
+
 // Records that the relay accepted a notice. If the collection changed meanwhile, or the mail took
 // so long that its date is now too soon, another notice falls due.
 pub fn Plan.record_delivery(
@@ -221,6 +227,7 @@ pub fn Plan.record_delivery(
   calendar: Calendar,
   now: Moment,
 ) {
+  claim succeeds == (old self).has_notice(notice_id)
   claim if succeeds and (old self).notices.get(notice_id)?.delivery == :unconfirmed {
     @notices.get(notice_id) is some(sent)
       and sent.delivery == :delivered
@@ -249,6 +256,7 @@ pub fn Plan.record_delivery(
 
 // A bounce is final, even if it's reported before the relay's acceptance has been recorded.
 pub fn Plan.record_bounce(edit self, notice_id: Int, calendar: Calendar, now: Moment) {
+  claim succeeds == (old self).has_notice(notice_id)
   claim if succeeds { @notices.get(notice_id)?.delivery == :bounced }
 
   edit sent = @notices.get(notice_id) else fail error.not_found()
@@ -395,6 +403,7 @@ pub fn Plan.begin_submission(edit self, id: Int, calendar: Calendar, now: Moment
 
 // If the bank never got the debit, its date has passed, so it needs a new notice.
 pub fn Plan.end_submission(edit self, id: Int, bank_has_it: Bool, calendar: Calendar, now: Moment) {
+  claim succeeds == ((old self).collections.get(id)?.status == :submitting)
   claim if succeeds { (@collections.get(id)?.status == :submitted) == bank_has_it }
   claim every other: Int {
     if other != id { @collections.get(other) == (old self).collections.get(other) }
