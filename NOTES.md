@@ -5,6 +5,7 @@
 2. **Does a move to a later date need a new notice?** The spec's first line says "earlier", and its second paragraph says "when a date moves". Here every move needs one, with the full notice period. So a small move at the last moment defers the collection by a whole period.
 3. **Does a lower amount count as drift?** Here it does: the tolerance applies in both directions.
 4. **Whose business days?** Here they're Monday to Friday in UTC, less the holidays that the operator lists.
+5. **What's a cent in a currency that has none, such as JPY?** Here any three capital letters are a currency, and an amount is always in hundredths. So 10000 is mailed as "JPY 100.00", and the bank has to read it that way too.
 
 ## Rules that must always hold
 1. Nobody is charged unless a delivered notice for that collection was sent at least the notice period earlier.
