@@ -29,6 +29,13 @@ claim never uses Db.write except [
   SimulatedBank.submit,
 ]
 
+// So the claims on these steps cover every call to the relay or the bank, and every answer that's
+// saved.
+claim never uses Mailroom.send except [mailing.send]
+claim never uses store.record_delivery except [mailing.save]
+claim never uses Bank except [submitting.call_bank]
+claim never uses store.end_submission except [submitting.save]
+
 fn add_routes(edit router: http.Router<Text>) {
   mandate_routes.add_routes(edit router)
   collection_routes.add_routes(edit router)
