@@ -229,6 +229,22 @@ test "a holiday that's added after a notice, and leaves it too short, defers the
   })
 }
 
+test "a collection keeps its day when the holidays that have passed are taken off the list" {
+  with_server(() => {
+    go_to(24)
+    id = add_collection(add_mandate(), 10_000, 24)
+    expect reaches(id, "noticed", 31)
+
+    go_to(30)
+    since = checkpoint()
+    kill()
+    start(["HOLIDAYS=2027-12-24"])
+    go_to(31)
+    wait(5s)
+    expect state(id) == "submitted 2027-03-31" and subjects(since).is_empty()
+  })
+}
+
 test "an amount that stays within tolerance is charged with no new notice" {
   with_server(() => {
     id = noticed_collection(4)
