@@ -76,6 +76,18 @@ pub fn Collection.reschedule(
       and calendar.is_first_allowed(@date, @requested_date, time.date(sent_at), mandate.notice_days)
   }
 
+  // A payer who has been told the truth in time isn't told again, and the collection isn't put off.
+  claim if latest is some(notice)
+      and notice.delivery == :delivered
+      and notice.sent_at is some(sent_at)
+      and calendar.allows(notice.date.day_number(), time.date(sent_at), mandate.notice_days)
+      and notice.requested_date == @requested_date
+      and notice.date >= @requested_date
+      and notice.date >= time.date(now)
+      and notice.covers_amount(@amount_cents, mandate.tolerance_percent) {
+    @status == :noticed and @date == notice.date
+  }
+
   // It's left with no job only after a bounce, and goes to the bank as its day begins.
   claim match @status {
     :awaiting_notice => @due_at is not none

@@ -344,13 +344,7 @@ pub fn Plan.begin_submission(edit self, id: Int, calendar: Calendar, now: Moment
       and was.notice_id is some(notice_id)
       and (old self).notices.get(notice_id) is some(told)
       and told.requested_date == was.requested_date
-      and told.sent_at is some(sent_at)
-      and calendar.is_first_allowed(
-        told.date,
-        was.requested_date,
-        time.date(sent_at),
-        @mandate.notice_days,
-      ) {
+      and was.requested_date <= told.date {
     succeeds and result is some(:submit(_))
   }
 
