@@ -42,6 +42,14 @@ pub spec fn Calendar.business_days(self, from: Int, until: Int) -> Int {
   @business_days(from, until - 1) + Int(@is_business_day(until - 1))
 }
 
+// Sending a notice later never gives the payer more days.
+pub proof fn Calendar.later_is_no_longer(self, from: Int, later: Int, until: Int) {
+  decreases until - from
+  claim if from <= later { @business_days(later, until) <= @business_days(from, until) }
+
+  if until > from { @later_is_no_longer(from, later, until - 1) }
+}
+
 // Whether a notice that's sent on `sent_on` is in time for a collection on `day`.
 pub spec fn Calendar.allows(self, day: Int, sent_on: Date, notice_days: Int) -> Bool {
   @is_business_day(day) and @business_days(sent_on.day_number(), day) >= notice_days
@@ -100,10 +108,26 @@ pub fn Calendar.first_allowed(self, wanted: Date, sent_on: Date, notice_days: In
   Date.from_day_number(day)
 }
 
+pub fn Calendar.is_in_time(self, sent_on: Date, date: Date, notice_days: Int) -> Bool {
+  require notice_days >= 1
+  claim result == @allows(date.day_number(), sent_on, notice_days)
+
+  @first_allowed(date, sent_on, notice_days) == date
+}
+
 // Returns `date` if it's a business day, and otherwise the next one.
 pub fn Calendar.on_or_after(self, date: Date) -> Date {
+  claim result >= date and @is_business_day(result.day_number())
+  claim every day in Int(date.day_number())..result.day_number() { not @is_business_day(day) }
+
   var day = Int(date.day_number())
-  while not @is_open(day) { day += 1 }
+  while not @is_open(day) {
+    invariant day >= date.day_number()
+      and every earlier in Int(date.day_number())..day { not @is_business_day(earlier) }
+
+    day += 1
+  }
+
   Date.from_day_number(day)
 }
 

@@ -34,14 +34,39 @@ const spare_days = 2
 
 // Whether `notice` was delivered in time, and still describes this collection.
 fn Collection.is_covered_by(self, notice: Notice, mandate: Mandate, calendar: Calendar) -> Bool {
+  // Unless the holidays have changed since the notice was drafted, no earlier day would do.
+  claim every drafted_on: Date {
+    if result
+        and notice.sent_at is some(sent_at)
+        and drafted_on <= time.date(sent_at)
+        and calendar.is_first_allowed(
+          notice.date, notice.requested_date, drafted_on, mandate.notice_days,
+        ) {
+      calendar.is_first_allowed(
+        notice.date,
+        @requested_date,
+        time.date(sent_at),
+        mandate.notice_days,
+      )
+    }
+  }
+
+  prove every from: Int, later: Int, until: Int {
+    if from <= later {
+      calendar.business_days(later, until) <= calendar.business_days(from, until)
+    }
+  } by {
+    calendar.later_is_no_longer(from, later, until)
+  }
+
   sent_at = notice.sent_at else return false
   has_moved = @requested_date != notice.requested_date
     and calendar.on_or_after(@requested_date) != notice.date
   notice.delivery == :delivered
     and not has_moved
     and notice.covers_amount(@amount_cents, mandate.tolerance_percent)
-    and notice.date
-      == calendar.first_allowed(@requested_date, time.date(sent_at), mandate.notice_days)
+    and notice.date >= @requested_date
+    and calendar.is_in_time(time.date(sent_at), notice.date, mandate.notice_days)
 }
 
 // Whether the collection can go to the bank today, given its latest notice.
@@ -73,7 +98,9 @@ pub fn Collection.reschedule(
   claim if @status == :noticed {
     latest is some(notice)
       and notice.sent_at is some(sent_at)
-      and calendar.is_first_allowed(@date, @requested_date, time.date(sent_at), mandate.notice_days)
+      and @date == notice.date
+      and @date >= @requested_date
+      and calendar.allows(@date.day_number(), time.date(sent_at), mandate.notice_days)
   }
 
   // A payer who has been told the truth in time isn't told again, and the collection isn't put off.

@@ -30,12 +30,14 @@ type Step =
   | bounce(is_latest: Bool)
   | set_email(is_new: Bool)
   | toggle_holiday(Days)
+  | drop_past_holidays
   | set_relay(RelayState)
   | set_bank(BankState)
   | work(Days)
   | miss_a_day
 
-data Mail { notice_id: Int, amount_cents: Int, date: Date, arrived_on: Date }
+// It has the holidays that were listed when it was written.
+data Mail { notice_id: Int, amount_cents: Int, date: Date, arrived_on: Date, holidays: List<Date> }
 
 data World {
   plan: Plan,
@@ -87,19 +89,26 @@ fn World.is_due(self) -> Bool { @stored().due_at is some(due_at) and due_at <= @
 
 // ## The rules
 
-fn World.is_business_day(self, day: Date) -> Bool { day.weekday() <= 5 and not @holidays.has(day) }
+fn is_business_day(day: Date, holidays: [Date]) -> Bool {
+  day.weekday() <= 5 and not holidays.has(day)
+}
 
-fn World.is_in_time(self, mail: Mail, day: Date) -> Bool {
-  passed =
-    mail.arrived_on.through(day).count(earlier => earlier < day and @is_business_day(earlier))
-  @is_business_day(day) and passed >= @period
+fn World.is_in_time(self, mail: Mail, day: Date, holidays: [Date]) -> Bool {
+  passed = mail.arrived_on.through(day)
+    .count(earlier => earlier < day and is_business_day(earlier, holidays))
+  is_business_day(day, holidays) and passed >= @period
+}
+
+fn World.is_earliest(self, mail: Mail, holidays: [Date]) -> Bool {
+  @wanted_date.through(mail.date).first_where(day => @is_in_time(mail, day, holidays)) == mail.date
 }
 
 fn World.judge(self, debit: Debit) {
   latest = @inbox.last() else panic("the payer has been told nothing")
   expect not @is_cancelled and not @bounced.has(latest.notice_id)
   expect debit.date == @today() and debit.date == latest.date
-  expect @wanted_date.through(debit.date).first_where(day => @is_in_time(latest, day)) == debit.date
+  expect @is_in_time(latest, debit.date, @holidays)
+  expect @is_earliest(latest, @holidays) or @is_earliest(latest, latest.holidays + @holidays)
   expect debit.amount_cents == @wanted_cents
   expect (debit.amount_cents - latest.amount_cents).abs() <= latest.amount_cents * 25 / 1_000
 
@@ -125,6 +134,7 @@ fn World.run_mailing(edit self) {
     amount_cents: letter.notice.amount_cents,
     date: letter.notice.date,
     arrived_on: @today(),
+    holidays: @holidays,
   })
 
   if @relay != :loses_replies { @plan.record_delivery(notice_id, @now, @calendar(), @now) }
@@ -194,6 +204,7 @@ fn World.step(edit self, step: Step) {
       date = @in_days(days)
       if @holidays.find(date) is some(at) { _ = @holidays.remove(at) } else { @holidays.push(date) }
     }
+    :drop_past_holidays => @holidays = @holidays.filter(holiday => holiday >= @today())
     :set_relay(state) => @relay = state
     :set_bank(state) => @bank = state
     :work(days) => @work(days)

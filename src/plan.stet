@@ -322,18 +322,26 @@ pub fn Plan.begin_submission(edit self, id: Int, calendar: Calendar, now: Moment
       and @collections.get(id)?.status == :submitting
   }
 
-  // It's been deferred no further than its notice needs.
-  claim if succeeds and result is some(:submit(debit)) {
-    (old self).collections.get(id) is some(was)
-      and was.notice_id is some(notice_id)
-      and @notices.get(notice_id) is some(told)
-      and told.sent_at is some(sent_at)
-      and calendar.is_first_allowed(
+  // It's been deferred no further than its notice needs, if these holidays give that notice the
+  // date that `draft_notice` did.
+  claim every drafted_on: Date {
+    if succeeds
+        and result is some(:submit(debit))
+        and (old self).collections.get(id) is some(was)
+        and was.notice_id is some(notice_id)
+        and @notices.get(notice_id) is some(told)
+        and told.sent_at is some(sent_at)
+        and drafted_on <= time.date(sent_at)
+        and calendar.is_first_allowed(
+          told.date, told.requested_date, drafted_on, @mandate.notice_days,
+        ) {
+      calendar.is_first_allowed(
         debit.date,
         was.requested_date,
         time.date(sent_at),
         @mandate.notice_days,
       )
+    }
   }
 
   // A collection that has been announced for today, and hasn't moved since, does go to the bank.
