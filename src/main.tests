@@ -229,6 +229,34 @@ test "a holiday that's added after a notice, and leaves it too short, defers the
   })
 }
 
+test "a payer is told at once if their day becomes a holiday, and is charged on the next" {
+  with_server(() => {
+    id = noticed_collection(8)
+    since = checkpoint()
+    kill()
+    start(["HOLIDAYS=2027-03-08"])
+    wait(5s)
+    expect state(id) == "noticed 2027-03-09"
+    expect subjects(since) == ["Direct debit of EUR 100.00 on 2027-03-09"]
+    go_to(9)
+    expect reaches(id, "submitted", 9)
+  })
+}
+
+test "a first notice goes out in time, though holidays have been added to its period" {
+  with_server(() => {
+    id = add_collection(add_mandate(), 10_000, 19)
+    kill()
+    start(["HOLIDAYS=2027-03-15,2027-03-16,2027-03-17"])
+    for day in 1..=12 {
+      go_to(day)
+      wait(3s)
+    }
+
+    expect state(id) == "noticed 2027-03-19"
+  })
+}
+
 test "a collection keeps its day when the holidays that have passed are taken off the list" {
   with_server(() => {
     go_to(24)
