@@ -1,0 +1,63 @@
+// Restarts the server with other holidays, and follows a collection for each day to the bank.
+import keys
+import server/scenarios { kill, start, wait }
+import ./samples { march }
+import ./steps { add_collection, add_mandate, go_to, state, test_keys, with_server }
+
+with scenarios
+with Keys, keys.KeyChecks = test_keys()
+
+// These are days in March. One list has holidays among the collections that have been announced,
+// and one has more of them in a row than a first notice has days to spare.
+const holiday_lists: List<List<Int>> = [[], [3, 8], [9, 10, 11, 15]]
+
+fn restart(holidays: [Int], day: Int) {
+  kill()
+  go_to(day)
+  start(["HOLIDAYS={holidays.map(holiday => "{march(holiday)}").join(",")}"])
+}
+
+fn is_business_day(day: Int, holidays: [Int]) -> Bool {
+  march(day).weekday() <= 5 and not holidays.has(day)
+}
+
+// Ann has three business days' notice.
+fn first_day(wanted: Int, told_on: Int, holidays: [Int]) -> Int {
+  var passed = 0
+  for day in told_on..=31 {
+    if not is_business_day(day, holidays) { continue }
+    if day >= wanted and passed >= 3 { return day }
+    passed += 1
+  }
+
+  panic("the scene ends in March")
+}
+
+test "however the holidays change, no collection is put off further than it has to be" {
+  set_time_limit(5m)
+  (before, after) = (holiday_lists[each(0..3)], holiday_lists[each(0..3)])
+  with_server(() => {
+    restart(before, 1)
+    mandates = [add_mandate(), add_mandate(), add_mandate()]
+    added = List.filled_by(17, i => (add_collection(mandates[i % 3], 100, i + 1), i + 1))
+    wait(5s)
+
+    // A payer who was told on the 1st keeps that day if it's still in time.
+    expected = added.map(((id, wanted)) => {
+      told = first_day(wanted, 1, before)
+      stands = state(id) == "noticed {march(told)}" and first_day(told, 1, after) == told
+      (id, if stands { told } else { first_day(wanted, 2, after) })
+    })
+
+    restart(after, 2)
+    wait(5s)
+    for (id, day) in expected { expect state(id).ends_with("{march(day)}") }
+
+    for day in 3..=17 {
+      go_to(day)
+      wait(3s)
+    }
+
+    for (id, day) in expected { expect state(id) == "submitted {march(day)}" }
+  })
+}
