@@ -22,7 +22,7 @@
 - A notice that the relay doesn't take is tried until it does, and the collection is deferred as the days pass. After a crash, a payer may get a notice twice.
 - A collection is submitted just after midnight UTC on its date, and tried all that day. From the first try it can't be cancelled or revised, since the bank may have it.
 - If a collection's day passes without the bank getting it, it gets a new notice and is deferred. It isn't charged late.
-- A change to the holidays is applied to a collection when it's next changed or due. If its notice is then too short, or names a holiday, it gets a new one.
+- A change to the holidays is applied to every waiting collection soon after the server starts. If its notice is then too short, or names a holiday, it gets a new one at once.
 - Taking a holiday off the list doesn't undo a notice, unless its collection has been moved since.
 - Only a collection's latest notice counts, and drift is measured from that. Moving a collection to the date that this notice already names needs no other.
 - A bounce, or the relay's refusal of an address, holds the collection until the mandate's address is set again, even to the same one. A held collection's `date` is out of date until then.

@@ -2,7 +2,10 @@
 import keys
 import server/scenarios { kill, start, wait }
 import ./samples { march }
-import ./steps { add_collection, add_mandate, go_to, state, test_keys, with_server }
+import ./steps {
+  add_collection, add_mandate, business, go_to, noticed_collection, reaches, state, test_keys,
+  with_server,
+}
 
 with scenarios
 with Keys, keys.KeyChecks = test_keys()
@@ -59,5 +62,22 @@ test "however the holidays change, no collection is put off further than it has 
     }
 
     for (id, day) in expected { expect state(id) == "submitted {march(day)}" }
+  })
+}
+
+test "whatever fails or changes while a new holiday is applied, each payer is told" {
+  set_time_limit(5m)
+  with_server(() => {
+    (first, second) = (noticed_collection(8), noticed_collection(8))
+    kill()
+    revised = simulate(except: [:clock_jump], () => {
+      start(["HOLIDAYS=2027-03-08"])
+      business().patch("/collections/{first}", `{"amount_cents":20000}`)
+    })
+
+    expect reaches(first, "noticed", 9, 1h) and reaches(second, "noticed", 9, 1h)
+    if revised.end is :status(200) {
+      expect business().get("/collections/{first}").int_at("amount_cents") == 20_000
+    }
   })
 }

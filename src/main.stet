@@ -13,6 +13,7 @@ import ./bank { Bank, SimulatedBank }
 import ./calendar { Calendar }
 import ./collection_routes
 import ./database
+import ./holidays
 import ./mailing
 import ./mailroom { Mailroom }
 import ./mandate_routes
@@ -40,6 +41,7 @@ fn add_routes(edit router: http.Router<Text>) {
   mandate_routes.add_routes(edit router)
   collection_routes.add_routes(edit router)
   bank.add_routes(edit router)
+  router.background(holidays.apply)
   router.background(mailing.run)
   router.background(submitting.run)
   router.health("/healthz", () => true)

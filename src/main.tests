@@ -223,8 +223,8 @@ test "a holiday that's added after a notice, and leaves it too short, defers the
   with_server(() => {
     id = noticed_collection(4)
     kill()
-    start(["HOLIDAYS=2027-03-02"])
     go_to(4)
+    start(["HOLIDAYS=2027-03-02"])
     expect reaches(id, "noticed", 9) and debits().is_empty()
   })
 }

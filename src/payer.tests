@@ -31,6 +31,7 @@ type Step =
   | set_email(is_new: Bool)
   | toggle_holiday(Days)
   | drop_past_holidays
+  | apply_holidays
   | set_relay(RelayState)
   | set_bank(BankState)
   | work(Days)
@@ -205,6 +206,7 @@ fn World.step(edit self, step: Step) {
       if @holidays.find(date) is some(at) { _ = @holidays.remove(at) } else { @holidays.push(date) }
     }
     :drop_past_holidays => @holidays = @holidays.filter(holiday => holiday >= @today())
+    :apply_holidays => @plan.reschedule_all(@calendar(), @now)
     :set_relay(state) => @relay = state
     :set_bank(state) => @bank = state
     :work(days) => @work(days)
@@ -252,6 +254,7 @@ const next_steps: List<Step> = [
   :set_email(true),
   :toggle_holiday(0),
   :toggle_holiday(1),
+  :apply_holidays,
   :set_relay(:down),
   :set_relay(:loses_replies),
   :set_relay(:refuses),

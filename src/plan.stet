@@ -34,6 +34,27 @@ fn Plan.reschedule(edit self, id: Int, calendar: Calendar, now: Moment) {
   @collections[id] = found
 }
 
+// Whether a collection that's shown as noticed can be charged as it's shown.
+spec fn Plan.keeps_its_word(self, id: Int, calendar: Calendar) -> Bool {
+  waiting = @collections.get(id) else return true
+  waiting.status != :noticed or @has_announced(id, waiting.amount_cents, waiting.date, calendar)
+}
+
+// Fits every open collection to these holidays. A notice that they leave too short, or whose day
+// they close, is corrected at once.
+pub fn Plan.reschedule_all(edit self, calendar: Calendar, now: Moment) {
+  // No payer is left believing in a day on which they can't be charged.
+  claim succeeds and every id: Int { @keeps_its_word(id, calendar) }
+
+  ids = @collections.keys()
+  for at, id in ids {
+    invariant every other: Int { @collections.has(other) == (old self).collections.has(other) }
+    invariant every done in ids[..at] { @keeps_its_word(done, calendar) }
+
+    @reschedule(id, calendar, now)
+  }
+}
+
 // ## What the business does
 
 // A past date is likelier to be a slip than a wish to collect as soon as possible.
