@@ -164,6 +164,16 @@ fn keep_rules<T: Owned>(
     }
   }
 
+  // A notice that has been replaced never counts again.
+  claim every id: Int {
+    if succeeds
+        and plan.collections.get(id) is some(changed)
+        and changed.notice_id is some(notice_id)
+        and (old plan).notices.has(notice_id) {
+      (old plan).collections.get(id) is some(was) and was.notice_id == notice_id
+    }
+  }
+
   change(edit plan, calendar, now)
 }
 
