@@ -42,6 +42,15 @@ pub spec fn Calendar.business_days(self, from: Int, until: Int) -> Int {
   @business_days(from, until - 1) + Int(@is_business_day(until - 1))
 }
 
+proof fn Calendar.counts_its_first_day(self, from: Int, until: Int) {
+  decreases until - from
+  claim if from < until {
+    @business_days(from, until) == Int(@is_business_day(from)) + @business_days(from + 1, until)
+  }
+
+  if until > from + 1 { @counts_its_first_day(from, until - 1) }
+}
+
 // Sending a notice later never gives the payer more days.
 pub proof fn Calendar.later_is_no_longer(self, from: Int, later: Int, until: Int) {
   decreases until - from
@@ -133,9 +142,17 @@ pub fn Calendar.on_or_after(self, date: Date) -> Date {
 
 // Returns the business day that's `count` business days before `date`.
 pub fn Calendar.days_before(self, date: Date, count: Int) -> Date {
+  claim if count >= 0 {
+    @business_days(result.day_number(), date.day_number()) == count
+  }
+
   var day = Int(date.day_number()), passed = 0
   while passed < count {
+    invariant day <= date.day_number() and passed == @business_days(day, date.day_number())
+    invariant count < 0 or passed <= count
+
     day -= 1
+    proof @counts_its_first_day(day, date.day_number())
     if @is_open(day) { passed += 1 }
   }
 

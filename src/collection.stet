@@ -115,6 +115,17 @@ pub fn Collection.reschedule(
     @status == :noticed and @date == notice.date
   }
 
+  // A first notice is due with two business days to spare, and any other at once.
+  claim if @status == :awaiting_notice {
+    @due_at is some(due_at)
+      and if has_had_notice {
+        due_at == now
+      } else {
+        calendar.business_days(time.date(due_at).day_number(), @date.day_number())
+          == mandate.notice_days + 2
+      }
+  }
+
   // It's left with no job only after a bounce, and goes to the bank as its day begins.
   claim match @status {
     :awaiting_notice => @due_at is not none
