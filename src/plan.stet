@@ -80,6 +80,18 @@ pub fn Plan.add_collection(
       and date >= time.date(now)
       and (old self).collections.size < 2_000)
 
+  // It adds one collection, on the terms that were asked for, and changes no other.
+  claim if succeeds { @collections.size == (old self).collections.size + 1 }
+  claim every id, kept in @collections {
+    if (old self).collections.has(id) {
+      (old self).collections.get(id) == some(kept)
+    } else {
+      kept.amount_cents == amount_cents
+        and kept.requested_date == date
+        and kept.status == :awaiting_notice
+    }
+  }
+
   if @mandate.is_cancelled {
     fail error.conflict("That mandate has been cancelled.", code: "cancelled")
   }
@@ -117,6 +129,10 @@ pub fn Plan.revise_collection(
       and revised.requested_date == (date else was.requested_date)
   }
 
+  claim every other: Int {
+    if other != id { @collections.get(other) == (old self).collections.get(other) }
+  }
+
   edit found = @collections.get(id) else fail error.not_found()
   if found.status == :cancelled {
     fail error.conflict("That collection has been cancelled.", code: "cancelled")
@@ -138,6 +154,10 @@ pub fn Plan.cancel_collection(edit self, id: Int) {
   claim succeeds
     == ((old self).collections.get(id) is some(was) and was.status is not :submitting | :submitted)
 
+  claim every other: Int {
+    if other != id { @collections.get(other) == (old self).collections.get(other) }
+  }
+
   edit found = @collections.get(id) else fail error.not_found()
   if found.status == :cancelled { return }
   if not found.status.is_open { fail with_the_bank() }
@@ -157,6 +177,8 @@ pub fn Plan.cancel_mandate(edit self) {
 // Sets the address for later notices, and releases the collections that a bounce had held. The same
 // address releases them too, as when a full mailbox has been emptied.
 pub fn Plan.set_email(edit self, take email: Email, calendar: Calendar, now: Moment) {
+  claim @mandate.email == old email and every _, left in @collections { left.status != :held }
+
   @mandate.email = email
   for _, edit waiting in @collections {
     if waiting.status != :held { continue }
