@@ -42,23 +42,6 @@ pub spec fn Calendar.business_days(self, from: Int, until: Int) -> Int {
   @business_days(from, until - 1) + Int(@is_business_day(until - 1))
 }
 
-proof fn Calendar.counts_its_first_day(self, from: Int, until: Int) {
-  decreases until - from
-  claim if from < until {
-    @business_days(from, until) == Int(@is_business_day(from)) + @business_days(from + 1, until)
-  }
-
-  if until > from + 1 { @counts_its_first_day(from, until - 1) }
-}
-
-// Sending a notice later never gives the payer more days.
-pub proof fn Calendar.later_is_no_longer(self, from: Int, later: Int, until: Int) {
-  decreases until - from
-  claim if from <= later { @business_days(later, until) <= @business_days(from, until) }
-
-  if until > from { @later_is_no_longer(from, later, until - 1) }
-}
-
 // Whether a notice that's sent on `sent_on` is in time for a collection on `day`.
 pub spec fn Calendar.allows(self, day: Int, sent_on: Date, notice_days: Int) -> Bool {
   @is_business_day(day) and @business_days(sent_on.day_number(), day) >= notice_days
@@ -130,12 +113,7 @@ pub fn Calendar.on_or_after(self, date: Date) -> Date {
   claim every day in Int(date.day_number())..result.day_number() { not @is_business_day(day) }
 
   var day = Int(date.day_number())
-  while not @is_open(day) {
-    invariant day >= date.day_number()
-      and every earlier in Int(date.day_number())..day { not @is_business_day(earlier) }
-
-    day += 1
-  }
+  while not @is_open(day) { day += 1 }
 
   Date.from_day_number(day)
 }
@@ -149,10 +127,8 @@ pub fn Calendar.days_before(self, date: Date, count: Int) -> Date {
   var day = Int(date.day_number()), passed = 0
   while passed < count {
     invariant day <= date.day_number() and passed == @business_days(day, date.day_number())
-    invariant count < 0 or passed <= count
 
     day -= 1
-    proof @counts_its_first_day(day, date.day_number())
     if @is_open(day) { passed += 1 }
   }
 

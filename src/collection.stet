@@ -51,12 +51,11 @@ fn Collection.is_covered_by(self, notice: Notice, mandate: Mandate, calendar: Ca
     }
   }
 
+  // Sending a notice later never gives the payer more days.
   prove every from: Int, later: Int, until: Int {
     if from <= later {
       calendar.business_days(later, until) <= calendar.business_days(from, until)
     }
-  } by {
-    calendar.later_is_no_longer(from, later, until)
   }
 
   sent_at = notice.sent_at else return false
