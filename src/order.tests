@@ -5,7 +5,7 @@ import keys
 import sim
 import time { Date }
 import server/db { Db, Schema }
-import server/scenarios { becomes_true, wait }
+import server/scenarios { becomes_true, consistently, kill, start, wait }
 import server/test_db
 import ./bank { Bank }
 import ./database
@@ -14,8 +14,8 @@ import ./main
 import ./plan { Debit, Letter }
 import ./samples { march }
 import ./steps {
-  add_collection, add_mandate, bounce, business, cancel, go_to, go_to_moment, noticed_collection,
-  reaches, revise, set_email, state, test_keys, test_settings,
+  add_collection, add_mandate, bounce, business, cancel, go_to, go_to_moment, is_cancel_requested,
+  noticed_collection, reaches, revise, set_email, state, test_keys, test_settings,
 }
 
 // The day on which each notice first arrived.
@@ -229,5 +229,64 @@ test "a bounce or a mandate's cancellation that races the job stops the debit, o
     wait(2s)
     expect (Bank.submit never called) == was_stopped
     expect (state(id) == "submitted 2027-03-04") == not was_stopped
+  })
+}
+
+// ## Cancelling a debit that's in doubt
+
+test "a collection that's cancelled while the bank is down is never tried or announced again" {
+  with_server(() => {
+    id = noticed_collection(4)
+    Bank.is_down = true
+    go_to_moment(march(4).start_of_day())
+    expect reaches(id, "submitting", 4)
+    for reply in [cancel(id), cancel(id)] {
+      expect reply.status() == 202 and reply.text_at("status") == "submitting"
+      expect reply.json_at("cancel_requested") == "true"
+    }
+
+    expect revise(id, 1, 20).status() == 409
+    tries = Bank.submit.calls.size
+    kill()
+    start([])
+    go_to_moment(march(4).start_of_day() + 12h)
+    Bank.is_down = false
+    expect consistently(30s, () => state(id) == "submitting 2027-03-04")
+
+    go_to(5)
+    expect reaches(id, "cancelled", 4)
+    pass_days(6, 12)
+    expect Bank.submit.calls.size == tries and Bank.taken.is_empty()
+    expect Mailroom.send.calls.size == 1
+    expect cancel(id).status() == 200 and is_cancel_requested(id)
+  })
+}
+
+test "a collection that's cancelled once the bank has taken it ends as submitted" {
+  with_server(() => {
+    id = noticed_collection(4)
+    Bank.loses_replies = true
+    pass_days(4, 4)
+    expect Bank.taken.size == 1 and cancel(id).status() == 202
+    go_to(5)
+    expect reaches(id, "submitted", 4) and is_cancel_requested(id)
+    expect Bank.taken.size == 1 and Bank.submit.calls.all(call => call.args.debit.date == march(4))
+    expect cancel(id).status() == 409
+  })
+}
+
+test "cancelling one collection that's in doubt doesn't stop another" {
+  with_server(() => {
+    (first, second) = (noticed_collection(4), add_collection(1, 20_000, 4))
+    expect reaches(second, "noticed", 4)
+    Bank.is_down = true
+    pass_days(4, 4)
+    expect cancel(first).status() == 202
+    go_to(5)
+    Bank.is_down = false
+    expect reaches(first, "cancelled", 4, 2m) and reaches(second, "noticed", 10, 2m)
+    go_to(10)
+    expect reaches(second, "submitted", 10) and not is_cancel_requested(second)
+    expect Bank.taken == Map.of_pairs([(second, 20_000)]) and Mailroom.send.calls.size == 3
   })
 }

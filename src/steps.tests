@@ -76,6 +76,10 @@ pub fn state(id: Int) -> Text {
   "{shown.text_at("status")} {shown.text_at("date")}"
 }
 
+pub fn is_cancel_requested(id: Int) -> Bool {
+  json.decode<Bool>(business().get("/collections/{id}").json_at("cancel_requested"))
+}
+
 pub fn reaches(id: Int, status: Str, day: Int, limit: Duration = 30s) -> Bool {
   becomes_true(limit, () => state(id) == "{status} {march(day)}")
 }
