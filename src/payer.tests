@@ -51,7 +51,7 @@ data World {
   bank: BankState = :works,
   inbox: List<Mail> = [],
   bounced: Set<Int> = Set(),
-  is_cancelled: Bool = false,
+  is_cancelled: Bool = false,  // The business has asked for that, whatever it was told.
   charged_on: Date? = none,
 }
 
@@ -122,6 +122,7 @@ fn World.judge(self, debit: Debit) {
 fn World.run_mailing(edit self) {
   if @stored().status != :awaiting_notice or not @is_due() { return }
   letter = @plan.draft_notice(id, @plan.notices.size + 1, @calendar(), @now) else return
+  expect not @is_cancelled
   notice_id = letter.notice_id
   match @relay {
     :down => return
@@ -176,8 +177,7 @@ fn World.cancel(edit self, whole_mandate: Bool) {
   if whole_mandate {
     @plan.cancel_mandate()
   } else {
-    @plan.cancel_collection(id) catch _ { return }
-    expect @charged_on is none
+    @plan.cancel_collection(id) catch _ { expect @charged_on is not none }
   }
 
   @is_cancelled = true
@@ -212,6 +212,8 @@ fn World.step(edit self, step: Step) {
     :work(days) => @work(days)
     :miss_a_day => @now += 24h
   }
+
+  if @stored().status == :cancelled { expect @charged_on is none }
 
   // A payer who may have been told something that's no longer true doesn't wait for the correction.
   if @stored().status == :awaiting_notice and not @inbox.is_empty() { expect @is_due() }

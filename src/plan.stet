@@ -154,6 +154,9 @@ pub fn Plan.cancel_collection(edit self, id: Int) {
   claim succeeds
     == ((old self).collections.get(id) is some(was) and was.status is not :submitting | :submitted)
 
+  // It's only too late once the bank is known to have the debit.
+  claim if (old self).collections.get(id) is some(was) and was.status != :submitted { succeeds }
+
   claim every other: Int {
     if other != id { @collections.get(other) == (old self).collections.get(other) }
   }
