@@ -6,8 +6,8 @@ import ./calendar { Calendar }
 import ./mandate { Cents, Mandate }
 import ./notice { Notice }
 
-// An open collection can still be revised or cancelled. One that's `submitting` can't, because the
-// bank may already have it.
+// An open collection can still be revised, or cancelled outright. One that's `submitting` can't,
+// because the bank may already have it.
 pub table Status  | is_open: Bool {
   awaiting_notice | true
   noticed         | true
@@ -26,11 +26,18 @@ pub data Collection is Row {
   status: Status = :awaiting_notice,
   notice_id: Int? = none,  // Its latest notice. Only that one counts, since it replaces the others.
   due_at: Moment? = none,  // When a job next has work to do on it.
+  cancel_requested: Bool = false,  // It was cancelled while it was `submitting`.
 }
 
 // A first notice goes out this many business days before it has to, so that a short outage or a
 // bounce needn't defer the collection.
 const spare_days = 2
+
+// How long after its day a debit that was sent just before midnight may still be on its way.
+const settling_time = 10m
+
+// From when the bank's word on whether it has this collection's debit is final.
+pub fn Collection.settled_at(self) -> Moment { @date.start_of_day() + 24h + settling_time }
 
 // Whether `notice` was delivered in time, and still describes this collection.
 fn Collection.is_covered_by(self, notice: Notice, mandate: Mandate, calendar: Calendar) -> Bool {
@@ -76,7 +83,7 @@ pub fn Collection.may_submit(
   calendar: Calendar,
   today: Date,
 ) -> Bool {
-  if mandate.is_cancelled { return false }
+  if mandate.is_cancelled or @cancel_requested { return false }
   latest is some(notice) and notice.date == today and @is_covered_by(notice, mandate, calendar)
 }
 

@@ -31,6 +31,7 @@ data CollectionView is Json, Row {
   requested_date: Date,
   date: Date,
   status: Status,
+  cancel_requested: Bool,
 }
 
 fn view(edit tx: Tx, id: Int) -> CollectionView {
@@ -70,10 +71,19 @@ fn revise(_: Business, edit tx: Tx, id: Int, revision: Revision) -> CollectionVi
   view(edit tx, id)
 }
 
-fn cancel(_: Business, edit tx: Tx, id: Int) -> CollectionView {
+// It's sent with 202 if the bank has still to say how the collection ends, and otherwise with 200.
+data Cancellation { collection: CollectionView }
+
+Cancellation is http.Reply {
+  fn respond(take self) -> http.Response {
+    http.json(if @collection.status == :submitting { 202 } else { 200 }, json.encode(@collection))
+  }
+}
+
+fn cancel(_: Business, edit tx: Tx, id: Int) -> Cancellation {
   mandate_id = view(edit tx, id).mandate_id
   _ = store.update(edit tx, mandate_id, (plan, _, _) => plan.cancel_collection(id))
-  view(edit tx, id)
+  Cancellation { collection: view(edit tx, id) }
 }
 
 data NoticeView is Row {

@@ -76,5 +76,11 @@ pub Migrations is db.Schema {
         create index submission_due on collection (due_at, id) where status in ('noticed', 'submitting')
         """,
     ),
+
+    // An older build would charge a collection that has been cancelled, so it mustn't start.
+    db.step(
+      "add_cancel_requested",
+      "alter table collection add column cancel_requested boolean not null default false",
+    ).block_rollback(),
   ]
 }

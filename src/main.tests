@@ -11,7 +11,7 @@ import ./samples { march }
 import ./steps {
   test_keys, with_server, business, anns_mandate, bos_mandate, add_mandate, terms, add_collection,
   revise, bounce, set_email, cancel, state, reaches, go_to, go_to_moment, subjects, debits,
-  noticed_collection,
+  noticed_collection, is_cancel_requested,
 }
 
 with scenarios
@@ -475,7 +475,7 @@ test "a notice is still tried after the relay has been down for a week" {
 
 // ## Races and failures
 
-test "a cancellation that races the job either stops the debit or is refused" {
+test "a cancellation that races the job either stops the debit or says that it may be too late" {
   set_time_limit(5m)
   with_server(() => {
     id = noticed_collection(4)
@@ -489,9 +489,8 @@ test "a cancellation that races the job either stops the debit or is refused" {
     if status == 200 {
       expect state(id) == "cancelled 2027-03-04" and debits().is_empty()
     } else {
-      expect status == 409
-        and state(id) == "submitted 2027-03-04"
-        and debits() == ["10000 2027-03-04"]
+      expect status == if is_cancel_requested(id) { 202 } else { 409 }
+      expect state(id) == "submitted 2027-03-04" and debits() == ["10000 2027-03-04"]
     }
   })
 }

@@ -5,7 +5,7 @@ import keys
 import sim
 import time { Date }
 import server/db { Db, Schema }
-import server/scenarios { becomes_true, consistently, kill, start, wait }
+import server/scenarios { Reply, becomes_true, consistently, kill, start, wait }
 import server/test_db
 import ./bank { Bank }
 import ./database
@@ -153,7 +153,7 @@ test "if the bank is down all day, the collection gets a new notice and is defer
     id = noticed_collection(4)
     Bank.is_down = true
     go_to(4)
-    expect reaches(id, "submitting", 4) and cancel(id).status() == 409
+    expect reaches(id, "submitting", 4) and revise(id, 1, 20).status() == 409
     pass_days(5, 5)
     Bank.is_down = false
     expect reaches(id, "noticed", 10, 2m) and Bank.taken.is_empty()
@@ -195,7 +195,11 @@ test "a debit stays in doubt for as long as the bank can't say whether it has it
     Bank.is_down = true
     pass_days(5, 12)
     expect Bank.look_up returned :unavailable and reaches(id, "submitting", 4)
-    expect revise(id, 1, 20).status() == 409 and cancel(id).status() == 409
+    expect revise(id, 1, 20).status() == 409
+    if each(false, true) {
+      expect cancel(id).status() == 202 and reaches(id, "submitting", 4)
+    }
+
     Bank.is_down = false
     expect reaches(id, "submitted", 4, 2m) and Mailroom.send.calls.size == 1
   })
@@ -288,5 +292,55 @@ test "cancelling one collection that's in doubt doesn't stop another" {
     go_to(10)
     expect reaches(second, "submitted", 10) and not is_cancel_requested(second)
     expect Bank.taken == Map.of_pairs([(second, 20_000)]) and Mailroom.send.calls.size == 3
+  })
+}
+
+fn cancel_under_key(id: Int) -> Reply {
+  business().with_header("idempotency-key", "cancel-{id}").post("/collections/{id}/cancel", "")
+}
+
+test "a cancellation that's repeated under its key gets its first reply" {
+  with_server(() => {
+    (early, late) = (noticed_collection(4), noticed_collection(4))
+    Bank.is_down = true
+    at_once = cancel_under_key(early)
+    pass_days(4, 4)
+    put_off = cancel_under_key(late)
+    expect at_once.status() == 200 and put_off.status() == 202
+    Bank.is_down = false
+    go_to_moment(march(5).start_of_day() + 1h)
+    expect reaches(late, "cancelled", 4) and not is_cancel_requested(early)
+    expect cancel_under_key(late).status() == 202 and cancel_under_key(late).body == put_off.body
+  })
+}
+
+test "a try that's under way ends a cancelled collection as submitted" {
+  with_server(() => {
+    id = noticed_collection(4)
+    Bank.delay_ms = 8_000
+    pass_days(4, 4)
+    expect cancel(id).status() == 202
+    expect reaches(id, "submitted", 4) and is_cancel_requested(id) and Bank.submit.calls.size == 1
+  })
+}
+
+test "a cancellation that races the bank's answer still stops the collection" {
+  set_time_limit(5m)
+  with_server(() => {
+    id = noticed_collection(4)
+    Bank.is_down = true
+    pass_days(4, 4)
+    Bank.is_down = false
+    go_to(5)
+    status = simulate(only: [], () => {
+      wait(100ms * Sim.below(10))
+      cancel(id).status()
+    })
+
+    tries = Bank.submit.calls.size
+    pass_days(10, 10)
+    expect state(id).starts_with("cancelled") and is_cancel_requested(id) == (status == 202)
+    expect Bank.submit.calls.size == tries and Bank.taken.is_empty()
+    if status != 200 { expect status == 202 and Mailroom.send.calls.size == 1 }
   })
 }

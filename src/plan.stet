@@ -149,22 +149,33 @@ pub fn Plan.revise_collection(
   @reschedule(id, calendar, now)
 }
 
+// One that the bank may have isn't tried again, and stays `submitting` until the bank has answered.
 pub fn Plan.cancel_collection(edit self, id: Int) {
-  claim if succeeds { @collections.get(id)?.status == :cancelled }
-  claim succeeds
-    == ((old self).collections.get(id) is some(was) and was.status is not :submitting | :submitted)
-
   // It's only too late once the bank is known to have the debit.
-  claim if (old self).collections.get(id) is some(was) and was.status != :submitted { succeeds }
+  claim succeeds == ((old self).collections.get(id) is some(was) and was.status != :submitted)
+  claim if succeeds and (old self).collections.get(id) is some(was) {
+    @collections.get(id) is some(stopped)
+      and if was.status == :submitting {
+        stopped.status == :submitting and stopped.cancel_requested
+      } else {
+        stopped.status == :cancelled and stopped.cancel_requested == was.cancel_requested
+      }
+  }
 
   claim every other: Int {
     if other != id { @collections.get(other) == (old self).collections.get(other) }
   }
 
   edit found = @collections.get(id) else fail error.not_found()
-  if found.status == :cancelled { return }
-  if not found.status.is_open { fail with_the_bank() }
-  found.cancel()
+  match found.status {
+    :awaiting_notice | :noticed | :held => found.cancel()
+    :submitting => {
+      found.cancel_requested = true
+      found.due_at = found.settled_at()
+    }
+    :submitted => fail with_the_bank()
+    :cancelled => {}
+  }
 }
 
 // Cancels the mandate along with every collection that hasn't gone to the bank.
@@ -343,9 +354,6 @@ pub spec fn Plan.has_announced(
       <= told.amount_cents * @mandate.tolerance_percent.units / 10_000
 }
 
-// How long after its day a debit that was sent just before midnight may still be on its way.
-const settling_time = 10m
-
 // Returns what to ask of the bank now, if anything. Every try comes through here, so a repeat has
 // to meet the same rules as the first.
 pub fn Plan.begin_submission(edit self, id: Int, calendar: Calendar, now: Moment) -> BankCall? {
@@ -357,11 +365,12 @@ pub fn Plan.begin_submission(edit self, id: Int, calendar: Calendar, now: Moment
   }
 
   // It's for the collection's amount, and never for one that's been cancelled or already collected.
-  // From here on, it can't be cancelled or revised.
+  // From here on, it can't be revised, or cancelled outright.
   claim if succeeds and result is some(:submit(debit)) {
     (old self).collections.get(id) is some(was)
       and was.status != :cancelled
       and was.status != :submitted
+      and not was.cancel_requested
       and not @mandate.is_cancelled
       and was.amount_cents == debit.amount_cents
       and was.requested_date <= debit.date
@@ -393,6 +402,7 @@ pub fn Plan.begin_submission(edit self, id: Int, calendar: Calendar, now: Moment
   // A collection that has been announced for today, and hasn't moved since, does go to the bank.
   claim if (old self).collections.get(id) is some(was)
       and was.status is :noticed | :submitting
+      and not was.cancel_requested
       and not @mandate.is_cancelled
       and (old self).has_announced(id, was.amount_cents, time.date(now), calendar)
       and was.notice_id is some(notice_id)
@@ -443,16 +453,22 @@ pub fn Plan.begin_submission(edit self, id: Int, calendar: Calendar, now: Moment
 
   // An earlier try ended in doubt, and it mustn't be repeated. The bank can settle that once the
   // day is over.
-  settled_at = found.date.start_of_day() + 24h + settling_time
+  settled_at = found.settled_at()
   if now >= settled_at { return :look_up(id) }
   found.due_at = settled_at
   none
 }
 
-// If the bank never got the debit, its date has passed, so it needs a new notice.
+// If the bank never got the debit, its date has passed, so it needs a new notice, unless it has
+// been cancelled meanwhile.
 pub fn Plan.end_submission(edit self, id: Int, bank_has_it: Bool, calendar: Calendar, now: Moment) {
   claim succeeds == ((old self).collections.get(id)?.status == :submitting)
   claim if succeeds { (@collections.get(id)?.status == :submitted) == bank_has_it }
+  claim if succeeds and (old self).collections.get(id) is some(was) {
+    (@collections.get(id)?.status == :cancelled)
+      == (not bank_has_it and (was.cancel_requested or @mandate.is_cancelled))
+  }
+
   claim every other: Int {
     if other != id { @collections.get(other) == (old self).collections.get(other) }
   }
@@ -461,7 +477,7 @@ pub fn Plan.end_submission(edit self, id: Int, bank_has_it: Bool, calendar: Cale
   if found.status != :submitting { fail error.other("only its own job ends a submission") }
   found.status = if bank_has_it {
     :submitted
-  } else if @mandate.is_cancelled {
+  } else if found.cancel_requested or @mandate.is_cancelled {
     :cancelled
   } else {
     :awaiting_notice

@@ -100,7 +100,7 @@ test "a debit that's in doubt is repeated on its day, and only looked up after t
     expect plan.begin_submission(1, weekdays(), morning(4)) is some(:submit(_))
   }
 
-  expect plan.cancel_collection(1) fails error.Error { status: 409, .. }
+  expect plan.revise(1, 20, today: 4) fails error.Error { status: 409, .. }
   expect plan.begin_submission(1, weekdays(), march(5).start_of_day()) is none
   expect plan.begin_submission(1, weekdays(), morning(5)) is some(:look_up(1))
 

@@ -115,6 +115,20 @@ fn keep_rules<T: Owned>(
     }
   }
 
+  // A late cancellation is never forgotten, and its collection never opens again or gets another
+  // notice.
+  claim every id: Int {
+    if succeeds
+        and (old plan).collections.get(id) is some(was)
+        and was.cancel_requested
+        and not was.status.is_open {
+      plan.collections.get(id) is some(kept)
+        and kept.cancel_requested
+        and not kept.status.is_open
+        and kept.notice_id == was.notice_id
+    }
+  }
+
   // A cancelled mandate stays cancelled.
   claim if succeeds and (old plan).mandate.is_cancelled { plan.mandate.is_cancelled }
 
@@ -191,11 +205,13 @@ fn await_answers<T: Owned>(
     }
   }
 
-  // A collection that the bank may have isn't cancelled, revised or opened again. It keeps its
+  // A collection that the bank may have isn't ended, revised or opened again. It keeps its
   // date too, since the bank's answer is only final once that's over.
   claim every id: Int {
     if succeeds and (old plan).collections.get(id) is some(was) and was.status == :submitting {
-      plan.collections.get(id) is some(kept) and kept == Collection { ..was, due_at: kept.due_at }
+      plan.collections.get(id) is some(kept)
+        and kept
+          == Collection { ..was, due_at: kept.due_at, cancel_requested: kept.cancel_requested }
     }
   }
 

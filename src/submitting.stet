@@ -20,7 +20,8 @@ pub fn run() {
   )
 }
 
-// This commits before the bank is called, so a cancellation comes either first or too late.
+// This commits before the bank is called, so a cancellation either comes first or finds the
+// collection `submitting`.
 fn begin(edit tx: Tx, due: Due, _was_cut_short: Bool) -> BankCall? {
   store.update_due(edit tx, due, (plan, calendar, now) => {
     plan.begin_submission(due.id, calendar, now)
