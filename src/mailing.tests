@@ -1,0 +1,96 @@
+// What the business is shown while the relay doesn't take a notice.
+import keys
+import server/scenarios { PeerResponse, becomes_true, checkpoint, kill, set_peer, start, wait }
+import ./steps {
+  add_collection, add_mandate, business, cancel, go_to, reaches, state, test_keys, with_server,
+}
+
+with scenarios
+with Keys, keys.KeyChecks = test_keys()
+
+// These two return a field's JSON, which may be null.
+fn failing_since(id: Int) -> Text {
+  business().get("/collections/{id}").json_at("mail_failing_since")
+}
+
+fn mail_error(id: Int) -> Text { business().get("/collections/{id}").json_at("mail_error") }
+
+fn shows_no_failure(id: Int) -> Bool { failing_since(id) == "null" and mail_error(id) == "null" }
+
+fn comes_to_show(id: Int, reason: Str, limit: Duration = 30s) -> Bool {
+  becomes_true(limit, () => mail_error(id).contains(reason))
+}
+
+fn listed(query: Str) -> List<Int> {
+  page = business().get("/collections?{query}")
+  List.filled_by(page.int_at("items.size"), i => page.int_at("items.{i}.id"))
+}
+
+test "a notice that the relay keeps putting off shows why, and since when" {
+  with_server(() => {
+    set_peer("smtp", :status(451))
+    ann = add_mandate()
+    (first, second) = (add_collection(ann, 10_000, 4), add_collection(ann, 10_000, 31))
+    expect comes_to_show(first, "451") and shows_no_failure(second)
+    since = failing_since(first)
+    expect since.starts_with(`"2027-03-01T09:00`)
+
+    kill()
+    go_to(3)
+    start([])
+    wait(5s)
+    expect state(first) == "awaiting_notice 2027-03-08" and failing_since(first) == since
+    expect listed("mail_failing=true") == [first] and listed("mail_failing=false") == [second]
+    expect business().get("/collections?mail_failing=maybe").status() == 400
+
+    set_peer("smtp", :ok)
+    expect reaches(first, "noticed", 8, 10m) and shows_no_failure(first)
+    expect listed("mail_failing=true").is_empty()
+  })
+}
+
+test "a collection that's cancelled while the relay is down shows no failure" {
+  with_server(() => {
+    set_peer("smtp", :down)
+    id = add_collection(add_mandate(), 10_000, 4)
+    expect comes_to_show(id, "connection refused") and failing_since(id) != "null"
+    reply = cancel(id)
+    expect reply.status() == 200 and reply.text_at("status") == "cancelled"
+    expect reply.json_at("cancel_requested") == "false"
+    expect reply.json_at("mail_failing_since") == "null" and reply.json_at("mail_error") == "null"
+  })
+}
+
+test "nor does one that's put off and then refused" {
+  with_server(() => {
+    set_peer("smtp", :status(451))
+    id = add_collection(add_mandate(), 10_000, 4)
+    expect comes_to_show(id, "451")
+    set_peer("smtp", :status(550))
+    expect reaches(id, "held", 4, 10m) and shows_no_failure(id)
+  })
+}
+
+// A relay that defers a mail is left for five minutes, and one that wants a login for one. Other
+// waits double. These are in seconds.
+const spacings: List<(PeerResponse, List<Int>)> = [
+  (:status(451), [300]),
+  (:status(530), [60]),
+  (:drop, [1, 2, 4, 8]),
+]
+
+test "tries are spaced by how the relay fails" {
+  set_time_limit(2m)
+  with_server(() => {
+    (response, seconds) = spacings[each(0..spacings.size)]
+    since = checkpoint()
+    set_peer("smtp", response)
+    _ = add_collection(add_mandate(), 10_000, 4)
+    wait(1s * seconds.sum() + 5s)
+    tries = since.outgoing_calls("").filter(call => call.peer == "smtp")
+    expect tries.size == seconds.size + 1
+    for i, gap in seconds {
+      expect 0 <= tries[i + 1].at - tries[i].at - gap * 1_000 <= 1_000
+    }
+  })
+}
