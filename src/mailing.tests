@@ -1,8 +1,11 @@
 // What the business is shown while the relay doesn't take a notice.
 import keys
-import server/scenarios { PeerResponse, becomes_true, checkpoint, kill, set_peer, start, wait }
+import server/scenarios {
+  PeerResponse, becomes_true, checkpoint, kill, move_clock, set_peer, start, wait,
+}
 import ./steps {
-  add_collection, add_mandate, business, cancel, go_to, reaches, state, test_keys, with_server,
+  add_collection, add_mandate, bounce, business, cancel, go_to, reaches, revise, set_email, state,
+  test_keys, with_server,
 }
 
 with scenarios
@@ -92,5 +95,77 @@ test "tries are spaced by how the relay fails" {
     for i, gap in seconds {
       expect 0 <= tries[i + 1].at - tries[i].at - gap * 1_000 <= 1_000
     }
+  })
+}
+
+// Each way for a try to fail, and some words of its reason.
+const failures: List<(PeerResponse, Text)> = [
+  (:status(451), "451"),
+  (:down, "connection refused"),
+  (:status(554), "554"),
+  (:drop, "may have been sent"),
+  (:status(530), "530"),
+]
+
+fn skip_to_next_try() { move_clock(11m) }
+
+type Change = new_day | new_amount | new_date | new_address | restart
+
+test "whatever fails and whatever changes, a run shows its first time and its latest reason" {
+  set_time_limit(2m)
+  with_server(() => {
+    first = each(0..failures.size)
+    set_peer("smtp", failures[first].0)
+    id = add_collection(add_mandate(), 10_000, 4)
+    expect comes_to_show(id, failures[first].1)
+    since = failing_since(id)
+    expect since.starts_with(`"2027-03-01T09:00`)
+    for i, change in Change.all {
+      match change {
+        :new_day => go_to(2)
+        :new_amount => expect revise(id, 20_000, 4).status() == 200
+        :new_date => expect revise(id, 20_000, 31).status() == 200
+        :new_address => expect set_email(1, "ann@example.org").status() == 200
+        :restart => {
+          kill()
+          start([])
+        }
+      }
+
+      expect failing_since(id) == since
+      (response, reason) = failures[(first + i + 1) % failures.size]
+      set_peer("smtp", response)
+      skip_to_next_try()
+      expect comes_to_show(id, reason, 2m) and failing_since(id) == since
+      expect listed("mail_failing=true") == [id] and state(id).starts_with("awaiting_notice")
+    }
+
+    notices = business().get("/collections/{id}/notices")
+    expect not notices.contains("delivered") and not notices.contains("bounced")
+  })
+}
+
+type Ending = delivery | refusal | reported_bounce
+
+test "however a run of failures ends, the next one starts afresh" {
+  with_server(() => {
+    set_peer("smtp", :status(451))
+    id = add_collection(add_mandate(), 10_000, 4)
+    expect comes_to_show(id, "451")
+    match each(Ending.all) {
+      :delivery => set_peer("smtp", :ok)
+      :refusal => set_peer("smtp", :status(550))
+      :reported_bounce => expect bounce(1).status() == 200
+    }
+
+    skip_to_next_try()
+    expect becomes_true(30s, () => not state(id).starts_with("awaiting_notice"))
+    expect shows_no_failure(id) and listed("mail_failing=false") == [id]
+
+    set_peer("smtp", :down)
+    expect revise(id, 20_000, 4).status() == 200 and shows_no_failure(id)
+    expect set_email(1, "ann@example.com").status() == 200
+    expect comes_to_show(id, "connection refused")
+    expect failing_since(id).starts_with(`"2027-03-01T09:11`)
   })
 }
