@@ -8,8 +8,7 @@
 5. **What's a cent in a currency that has none, such as JPY?** Here any three capital letters are a currency, and an amount is always in hundredths. So 10000 is mailed as "JPY 100.00", and the bank has to read it that way too.
 6. **Should there be a cut-off time for a notice?** Here the period is counted in dates, so with a period of one day, a notice at 23:59 allows a debit a minute later. A cut-off would count a late notice from the next business day.
 7. **Should a payer be told of a cancellation?** Here they aren't, so they still expect the debit that was announced.
-8. **Should a notice that the relay keeps putting off ever count as bounced?** Here it doesn't, since a refusal such as 554 may be the relay's own trouble. Its collection stays `awaiting_notice` and is deferred day after day, and only the log says why.
-9. **Is 2,000 collections in a mandate's life enough?** The spec sets no limit. Cancelled ones count, and a daily debit reaches it in about eight years.
+8. **Is 2,000 collections in a mandate's life enough?** The spec sets no limit. Cancelled ones count, and a daily debit reaches it in about eight years.
 
 ## Rules that must always hold
 1. Nobody is charged unless a delivered notice for that collection was sent at least the notice period earlier.
@@ -19,12 +18,16 @@
 5. Once a cancellation has been accepted, with 200 or 202, no new attempt to charge that collection ever begins, even if it was already due.
 6. A collection shows `cancelled` only if the bank doesn't have its debit.
 7. Nobody is charged twice for one collection.
+8. A failed try to mail never counts as a delivered notice.
+9. `mail_error` never holds the relay's login.
 
 ## Other rules
 - The notice period is counted from the day that the notice is sent. A notice that's sent on a weekend or a holiday counts as sent on the next business day.
 - A collection that's requested for a weekend or a holiday falls on the next business day. A date that has passed is refused.
 - A first notice is mailed two business days before it has to be, or at once if that day has passed. A notice that corrects another, or follows one that bounced, is mailed at once.
-- A notice that the relay doesn't take is tried until it does, and the collection is deferred as the days pass. Tries are up to ten minutes apart, and a correction or a new address waits for the next one. After a crash, a payer may get a notice twice.
+- A notice that the relay doesn't take is tried until it does, and the collection is deferred as the days pass. That never counts as a bounce. Tries are up to ten minutes apart, and a correction or a new address waits for the next one. After a crash, a payer may get a notice twice.
+- A run of failures to mail ends when the collection's latest notice is delivered or bounces. A new day, a revision, a new address or a restart doesn't end it.
+- A try that the relay never confirms counts as failed. One that a crash cuts short isn't shown, and nor is one that fails while the database is down. `mail_error` leaves out the relay's own words, since they may repeat the login.
 - A collection is submitted just after midnight UTC on its date, and tried all that day. From the first try it can't be revised, and a cancellation has to wait for the bank's answer, since the bank may have it.
 - If a collection's day passes without the bank getting it, it gets a new notice and is deferred, unless it has been cancelled meanwhile. It isn't charged late.
 - A change to the holidays is applied to every waiting collection soon after the server starts. If its notice is then too short, or names a holiday, it gets a new one at once.

@@ -19,6 +19,9 @@ pub table Status  | is_open: Bool {
 
 pub Status is Json, Row
 
+pub const max_mail_error_chars = 200
+pub type MailError = Text where it.char_count() <= max_mail_error_chars
+
 pub data Collection is Row {
   amount_cents: Cents,
   requested_date: Date,
@@ -27,6 +30,10 @@ pub data Collection is Row {
   notice_id: Int? = none,  // Its latest notice. Only that one counts, since it replaces the others.
   due_at: Moment? = none,  // When a job next has work to do on it.
   cancel_requested: Bool = false,  // It was cancelled while it was `submitting`.
+
+  // While the tries to mail its notice keep failing, when the first one did and why the latest did.
+  mail_failing_since: Moment? = none,
+  mail_error: MailError? = none,
 }
 
 // A first notice goes out this many business days before it has to, so that a short outage or a
@@ -140,6 +147,11 @@ pub fn Collection.reschedule(
     else => false
   }
 
+  claim if @status != :awaiting_notice { @mail_failing_since is none and @mail_error is none }
+
+  // A run of failures lasts until the latest notice has been delivered or has bounced.
+  if latest?.delivery != :unconfirmed { @forget_mail_failures() }
+
   today = time.date(now)
   if latest is some(notice) and notice.date >= today and @is_covered_by(notice, mandate, calendar) {
     @status = :noticed
@@ -166,4 +178,10 @@ pub fn Collection.reschedule(
 pub fn Collection.cancel(edit self) {
   @status = :cancelled
   @due_at = none
+  @forget_mail_failures()
+}
+
+fn Collection.forget_mail_failures(edit self) {
+  @mail_failing_since = none
+  @mail_error = none
 }

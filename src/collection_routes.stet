@@ -7,12 +7,13 @@ import time { Date }
 import server/db { Page, Tx }
 import server/http { Created }
 import server/owned
+import server/row_ids { Id }
 import server/verbs { Verbs }
 import ./access { Business }
 import ./collection { Status }
 import ./mandate { Cents }
 import ./notice { Delivery }
-import ./store
+import ./store { Collections }
 
 pub fn add_routes(edit router: http.Router<Text>) {
   router.change("POST /mandates/:mandate_id/collections", add)
@@ -24,15 +25,19 @@ pub fn add_routes(edit router: http.Router<Text>) {
   router.change("POST /notices/:id/bounce", report_bounce)
 }
 
-data CollectionView is Json, Row {
-  id: Int,
+data CollectionView is Row {
+  id: Id<Collections>,
   mandate_id: Int,
   amount_cents: Int,
   requested_date: Date,
   date: Date,
   status: Status,
   cancel_requested: Bool,
+  mail_failing_since: Moment?,
+  mail_error: Text?,
 }
+
+CollectionView is Json { writes_null = true }
 
 fn view(edit tx: Tx, id: Int) -> CollectionView {
   error.found(tx.find<CollectionView>(store.collections(), id))
@@ -50,10 +55,26 @@ fn add(_: Business, edit tx: Tx, mandate_id: Int, new: NewCollection) -> Created
 
 data Filter is http.Query { mandate_id: Int? = none, status: Status? = none }
 
-fn list(_: Business, filter: Filter, paging: owned.Wanted<100>) -> Page<CollectionView> {
+// A Bool would take other words too, and a field of Filter would take an empty value.
+type TrueOrFalse = Text where it is "true" | "false", "must be true or false"
+data MailFilter { mail_failing: TrueOrFalse? = none }
+MailFilter is http.Query { null_is_none = false }
+
+fn list(
+  _: Business,
+  filter: Filter,
+  mail: MailFilter,
+  paging: owned.Wanted<100>,
+) -> Page<CollectionView> {
   var rows = store.collections()
   if filter.mandate_id is some(mandate_id) { rows = rows.where("mandate_id = {mandate_id}") }
   if filter.status is some(status) { rows = rows.where("status = {status}") }
+  if mail.mail_failing is some(wanted) {
+    rows = rows.where(
+      if wanted == "true" { "mail_failing_since is not null" } else { "mail_failing_since is null" }
+    )
+  }
+
   db.page<CollectionView>(rows, "id", paging.page())
 }
 
@@ -99,7 +120,11 @@ NoticeView is Json { writes_null = true }
 
 fn list_notices(_: Business, edit tx: Tx, id: Int, paging: owned.Wanted<100>) -> Page<NoticeView> {
   found = view(edit tx, id)
-  tx.page<NoticeView>(store.notices().where("collection_id = {found.id}"), "id", paging.page())
+  tx.page<NoticeView>(
+    store.notices().where("collection_id = {found.id.value}"),
+    "id",
+    paging.page(),
+  )
 }
 
 data NoticeOwner is Row { id: Int, mandate_id: Int, collection_id: Int }

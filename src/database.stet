@@ -82,5 +82,20 @@ pub Migrations is db.Schema {
       "add_cancel_requested",
       "alter table collection add column cancel_requested boolean not null default false",
     ).block_rollback(),
+    db.step(
+      "add_mail_failure",
+      """
+        alter table collection
+          add column mail_failing_since timestamptz,
+          add column mail_error text
+        """,
+    ),
+    db.step(
+      "index_mail_failing",
+      """
+        create index concurrently if not exists mail_failing on collection (id)
+        where mail_failing_since is not null
+        """,
+    ),
   ]
 }

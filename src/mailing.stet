@@ -3,6 +3,7 @@ import error
 import server/db { Tx }
 import server/jobs
 import server/jobs_sql
+import ./collection { MailError, max_mail_error_chars }
 import ./mailroom { Mailroom }
 import ./plan { Letter, Plan }
 import ./store { Due }
@@ -46,13 +47,37 @@ fn send(letter: Letter) -> Outcome {
     notice_id == letter.notice_id and Mailroom.send returned :refused
   }
 
-  match Mailroom.send(letter) {
-    :accepted => :accepted(letter.notice_id, Clock.now())
-    :refused => :refused(letter.notice_id)
-    :failed(e) => fail e
-    :timed_out | :canceled | :malformed =>
-      fail error.unavailable("the relay didn't confirm a notice")
+  claim if fails { save_failure(id: letter.notice.collection_id) called }
+
+  failure = match Mailroom.send(letter) {
+    :accepted => return :accepted(letter.notice_id, Clock.now())
+    :refused => return :refused(letter.notice_id)
+    :failed(e) => e
+    :timed_out | :canceled | :malformed => error.unavailable("the relay didn't confirm a notice")
   }
+
+  save_failure(letter.notice.collection_id, failure)
+  fail failure
+}
+
+// The job library spaces the tries by how they fail, and doesn't call `save` for one that does. So
+// this has a transaction of its own, which has to work even if the try has run out of time.
+fn save_failure(id: Int, failure: error.Error) {
+  reason = describe(failure)
+  as_cleanup(() => db.transaction(tx => store.record_mail_failure(edit tx, id, reason))) catch e {
+    Log.line("couldn't save why the notice of collection {id} failed: {e}")
+  }
+}
+
+// The mail library's message has the relay's reply code, but not its words, which may repeat the
+// login.
+fn describe(failure: error.Error) -> MailError {
+  var reason = ""
+  for char in failure.operator_message().char_list().first_items(max_mail_error_chars) {
+    reason.push_char(char)
+  }
+
+  reason
 }
 
 fn save(edit tx: Tx, found: Due?, outcome: Outcome) {

@@ -4,19 +4,17 @@ import server/scenarios {
   PeerResponse, becomes_true, checkpoint, kill, move_clock, set_peer, start, wait,
 }
 import ./steps {
-  add_collection, add_mandate, bounce, business, cancel, go_to, reaches, revise, set_email, state,
-  test_keys, with_server,
+  add_collection, add_mandate, bounce, business, cancel, go_to, mail_error, reaches, revise,
+  set_email, state, test_keys, with_server,
 }
 
 with scenarios
 with Keys, keys.KeyChecks = test_keys()
 
-// These two return a field's JSON, which may be null.
+// Returns the field's JSON, which may be null.
 fn failing_since(id: Int) -> Text {
   business().get("/collections/{id}").json_at("mail_failing_since")
 }
-
-fn mail_error(id: Int) -> Text { business().get("/collections/{id}").json_at("mail_error") }
 
 fn shows_no_failure(id: Int) -> Bool { failing_since(id) == "null" and mail_error(id) == "null" }
 
@@ -168,4 +166,36 @@ test "however a run of failures ends, the next one starts afresh" {
     expect comes_to_show(id, "connection refused")
     expect failing_since(id).starts_with(`"2027-03-01T09:11`)
   })
+}
+
+test "the filter takes only true or false, and combines with the others and with paging" {
+  with_server(() => {
+    (ann, other) = (add_mandate(), add_mandate())
+    noticed = add_collection(ann, 100, 4)
+    expect reaches(noticed, "noticed", 4)
+    set_peer("smtp", :status(451))
+    (first, later, second, others) = (
+      add_collection(ann, 100, 4),
+      add_collection(ann, 100, 31),
+      add_collection(ann, 100, 4),
+      add_collection(other, 100, 4),
+    )
+
+    expect becomes_true(30s, () => listed("mail_failing=true") == [first, second, others])
+    expect listed("mail_failing=true&mandate_id={ann}") == [first, second]
+    expect listed("mail_failing=true&status=noticed").is_empty()
+    expect listed("mail_failing=false&status=awaiting_notice") == [later]
+    expect listed("mail_failing=false&status=") == [noticed, later]
+
+    next = business().get("/collections?mail_failing=true&limit=1").text_at("next")
+    expect listed("mail_failing=true&after={next}") == [second, others]
+    for value in ["", "1", "0", "on", "off", "yes", "TRUE", "null", "true&mail_failing=false"] {
+      expect business().get("/collections?mail_failing={value}").status() == 400
+    }
+  })
+}
+
+test "a reason is cut to 200 characters" {
+  long = error.other("451 {"é".repeat(300)}")
+  expect describe(long) == `451 "` + "é".repeat(195)
 }

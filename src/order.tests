@@ -3,6 +3,7 @@
 import error
 import keys
 import sim
+import tasks
 import time { Date }
 import server/db { Db, Schema }
 import server/scenarios { Reply, becomes_true, consistently, kill, start, wait }
@@ -15,14 +16,19 @@ import ./plan { Debit, Letter }
 import ./samples { march }
 import ./steps {
   add_collection, add_mandate, bounce, business, cancel, go_to, go_to_moment, is_cancel_requested,
-  noticed_collection, reaches, revise, set_email, state, test_keys, test_settings,
+  mail_error, noticed_collection, reaches, revise, set_email, state, test_keys, test_settings,
 }
 
 // The day on which each notice first arrived.
-shared type FakeMailroom { arrived_on: Map<Int, Date> = Map() }
+shared type FakeMailroom { arrived_on: Map<Int, Date> = Map(), fails_after_ms: Int? = none }
 
 FakeMailroom is Mailroom {
   fn send(edit self, letter: Letter) -> Mailroom.send {
+    if @fails_after_ms is some(delay_ms) {
+      Sim.delay(delay_ms)
+      return :failed(error.unavailable("the relay is slow"))
+    }
+
     if sim.should_fail("relay is down") { return :failed(error.unavailable("the relay is down")) }
     _ = @arrived_on.get_or_insert(letter.notice_id, time.date(Clock.now()))
     :accepted
@@ -233,6 +239,35 @@ test "a bounce or a mandate's cancellation that races the job stops the debit, o
     wait(2s)
     expect (Bank.submit never called) == was_stopped
     expect (state(id) == "submitted 2027-03-04") == not was_stopped
+  })
+}
+
+test "a try to mail that runs out of time is shown as a failure" {
+  with_server(() => {
+    Mailroom.fails_after_ms = 600_000
+    id = add_collection(add_mandate(), 10_000, 4)
+    expect consistently(50s, () => mail_error(id) == "null")
+    expect becomes_true(20s, () => mail_error(id) != "null")
+    expect Bank.submit never called and state(id) == "awaiting_notice 2027-03-04"
+  })
+}
+
+test "a failure to mail that races a revision and a cancellation undoes neither" {
+  set_time_limit(5m)
+  with_server(() => {
+    Mailroom.fails_after_ms = 2_000
+    ann = add_mandate()
+    (revised, cancelled) = (add_collection(ann, 10_000, 4), add_collection(ann, 10_000, 4))
+    expect becomes_true(5s, () => Mailroom.send.calls.size == 2)
+    statuses = simulate(only: [], () => {
+      wait(1_500ms + 100ms * Sim.below(6))
+      tasks.all(() => revise(revised, 20_000, 5).status(), () => cancel(cancelled).status())
+    })
+
+    wait(2s)
+    expect statuses == (200, 200)
+    expect state(revised) == "awaiting_notice 2027-03-05" and mail_error(revised).contains("slow")
+    expect state(cancelled) == "cancelled 2027-03-04" and mail_error(cancelled) == "null"
   })
 }
 

@@ -51,7 +51,8 @@ data World {
   bank: BankState = :works,
   inbox: List<Mail> = [],
   bounced: Set<Int> = Set(),
-  is_cancelled: Bool = false,  // The business has asked for that, whatever it was told.
+  failed_tries: List<Moment> = [],  // Since a notice was last confirmed, or the latest one bounced.
+  is_cancelled: Bool = false,       // The business has asked for that, whatever it was told.
   charged_on: Date? = none,
 }
 
@@ -125,8 +126,11 @@ fn World.run_mailing(edit self) {
   expect not @is_cancelled
   notice_id = letter.notice_id
   match @relay {
-    :down => return
-    :refuses => return @plan.record_bounce(notice_id, @calendar(), @now)
+    :down => return @fail_to_mail()
+    :refuses => {
+      @failed_tries.clear()
+      return @plan.record_bounce(notice_id, @calendar(), @now)
+    }
     :answers_next_day => @now += 24h
     :works | :loses_replies => {}
   }
@@ -139,7 +143,14 @@ fn World.run_mailing(edit self) {
     holidays: @holidays,
   })
 
-  if @relay != :loses_replies { @plan.record_delivery(notice_id, @now, @calendar(), @now) }
+  if @relay == :loses_replies { return @fail_to_mail() }
+  @failed_tries.clear()
+  @plan.record_delivery(notice_id, @now, @calendar(), @now)
+}
+
+fn World.fail_to_mail(edit self) {
+  @failed_tries.push(@now)
+  @plan.record_mail_failure(id, "failed at {@now}", @calendar(), @now)
 }
 
 fn World.run_submitting(edit self) {
@@ -187,6 +198,7 @@ fn World.bounce(edit self, is_latest: Bool) {
   mail = (if is_latest { @inbox.last() } else { @inbox.first() }) else return
   @plan.record_bounce(mail.notice_id, @calendar(), @now)
   @bounced.add(mail.notice_id)
+  if mail.notice_id == @plan.notices.size { @failed_tries.clear() }
 }
 
 fn World.set_email(edit self, is_new: Bool) {
@@ -214,6 +226,10 @@ fn World.step(edit self, step: Step) {
   }
 
   if @stored().status == :cancelled { expect @charged_on is none }
+
+  shown = if @stored().status == :awaiting_notice { @failed_tries } else { [] }
+  expect @stored().mail_failing_since == shown.first()
+  expect @stored().mail_error == shown.last().map(at => "failed at {at}")
 
   // A payer who may have been told something that's no longer true doesn't wait for the correction.
   if @stored().status == :awaiting_notice and not @inbox.is_empty() { expect @is_due() }

@@ -4,7 +4,7 @@ import error
 import maps
 import time { Date }
 import ./calendar { Calendar }
-import ./collection { Collection }
+import ./collection { Collection, MailError }
 import ./mandate { Cents, Currency, Email, Mandate }
 import ./notice { Notice }
 
@@ -40,6 +40,25 @@ spec fn Plan.keeps_its_word(self, id: Int, calendar: Calendar) -> Bool {
   waiting.status != :noticed or @has_announced(id, waiting.amount_cents, waiting.date, calendar)
 }
 
+// Whether a collection is waiting for a notice that has been drafted, but neither delivered nor
+// bounced.
+pub spec fn Plan.is_unconfirmed(self, id: Int) -> Bool {
+  @collections.get(id) is some(waiting)
+    and waiting.status == :awaiting_notice
+    and waiting.notice_id is some(notice_id)
+    and @notices.get(notice_id)?.delivery == :unconfirmed
+}
+
+pub spec fn Plan.failing_since(self, id: Int) -> Moment? {
+  (try @collections.get(id)).mail_failing_since
+}
+
+pub spec fn Plan.has_no_stale_failure(self, id: Int) -> Bool {
+  shown = @collections.get(id) else return true
+  shown.status == :awaiting_notice
+    or (shown.mail_failing_since is none and shown.mail_error is none)
+}
+
 // Fits every open collection to these holidays. A notice that they leave too short, or whose day
 // they close, is corrected at once.
 pub fn Plan.reschedule_all(edit self, calendar: Calendar, now: Moment) {
@@ -50,6 +69,15 @@ pub fn Plan.reschedule_all(edit self, calendar: Calendar, now: Moment) {
   for at, id in ids {
     invariant every other: Int { @collections.has(other) == (old self).collections.has(other) }
     invariant every done in ids[..at] { @keeps_its_word(done, calendar) }
+    invariant every other: Int {
+      if (old self).has_no_stale_failure(other) { @has_no_stale_failure(other) }
+    }
+
+    invariant every other: Int {
+      if (old self).is_unconfirmed(other) {
+        @is_unconfirmed(other) and @failing_since(other) == (old self).failing_since(other)
+      }
+    }
 
     @reschedule(id, calendar, now)
   }
@@ -308,6 +336,37 @@ pub fn Plan.record_delivery(
   }
 
   id = sent.collection_id
+  @reschedule(id, calendar, now)
+}
+
+// Records that a try to mail a collection's notice has just failed, and that another will follow.
+pub fn Plan.record_mail_failure(
+  edit self,
+  id: Int,
+  reason: MailError,
+  calendar: Calendar,
+  now: Moment,
+) {
+  // It's neither a delivery nor a bounce.
+  claim @notices == (old self).notices
+
+  // A collection that still waits for that notice shows it, and the time of the first in its run.
+  claim if (old self).is_unconfirmed(id) and (old self).collections.get(id) is some(was) {
+    @collections.get(id) is some(failing)
+      and failing.status == :awaiting_notice
+      and failing.mail_error == reason
+      and failing.mail_failing_since == (was.mail_failing_since else now)
+  }
+
+  claim if succeeds and (old self).has_no_stale_failure(id) { @has_no_stale_failure(id) }
+  claim every other: Int {
+    if other != id { @collections.get(other) == (old self).collections.get(other) }
+  }
+
+  edit found = @collections.get(id) else fail error.not_found()
+  if found.status != :awaiting_notice { return }
+  found.mail_failing_since = found.mail_failing_since else now
+  found.mail_error = reason
   @reschedule(id, calendar, now)
 }
 

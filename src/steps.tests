@@ -80,6 +80,9 @@ pub fn is_cancel_requested(id: Int) -> Bool {
   json.decode<Bool>(business().get("/collections/{id}").json_at("cancel_requested"))
 }
 
+// Returns the field's JSON, which may be null.
+pub fn mail_error(id: Int) -> Text { business().get("/collections/{id}").json_at("mail_error") }
+
 pub fn reaches(id: Int, status: Str, day: Int, limit: Duration = 30s) -> Bool {
   becomes_true(limit, () => state(id) == "{status} {march(day)}")
 }

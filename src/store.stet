@@ -1,5 +1,5 @@
 // The tables. Other modules can read them, but change a plan only through `update`, `update_due`,
-// `record_delivery` or `end_submission`.
+// `record_delivery`, `record_mail_failure` or `end_submission`.
 import error
 import settings
 import sql
@@ -10,7 +10,7 @@ import server/row
 import server/row_ids
 import server/tables
 import ./calendar { Calendar }
-import ./collection { Collection }
+import ./collection { Collection, MailError }
 import ./plan { Plan }
 import ./mandate { Mandate }
 import ./notice { Notice }
@@ -25,6 +25,11 @@ pub Mandates is row_ids.Table {
 
 pub type Collections {}
 Collections is tables.Shared { name = "collection" }
+
+pub Collections is row_ids.Table {
+  Key = Int
+  fn column() -> row_ids.Column { Collections.whole().ids_in("id") }
+}
 
 pub type Notices {}
 Notices is tables.Shared { name = "notice" }
@@ -126,6 +131,21 @@ fn keep_rules<T: Owned>(
         and kept.cancel_requested
         and not kept.status.is_open
         and kept.notice_id == was.notice_id
+    }
+  }
+
+  // Only a collection that's awaiting its notice shows a failure to mail it.
+  claim every id: Int {
+    if succeeds and (old plan).has_no_stale_failure(id) { plan.has_no_stale_failure(id) }
+  }
+
+  // A run of those failures keeps its first time for as long as the notice is still to go out.
+  claim every id: Int {
+    if succeeds
+        and (old plan).is_unconfirmed(id)
+        and (old plan).failing_since(id) is some(since)
+        and plan.is_unconfirmed(id) {
+      plan.failing_since(id) == since
     }
   }
 
@@ -253,6 +273,16 @@ pub fn update_due<T: Owned>(
 pub fn record_delivery(edit tx: Tx, due: Due, notice_id: Int, sent_at: Moment) {
   _ = update_plan(edit tx, due.mandate_id, (plan, calendar, now) => {
     plan.record_delivery(notice_id, sent_at, calendar, now)
+  })
+}
+
+// Saves why a try to mail this collection's notice failed. No job has locked the collection.
+pub fn record_mail_failure(edit tx: Tx, id: Int, reason: MailError) {
+  due = row.required(
+    tx.one<Due>("select id, mandate_id from {Collections.rows()} where id = {id} for no key update")
+  )
+  update_due(edit tx, due, (plan, calendar, now) => {
+    plan.record_mail_failure(id, reason, calendar, now)
   })
 }
 
