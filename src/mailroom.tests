@@ -1,11 +1,11 @@
 // These scenes read the mail as its payer would.
 import keys
-import server/scenarios { Checkpoint, checkpoint, set_peer, wait }
+import server/scenarios { Checkpoint, checkpoint, last_as_reply, set_peer, wait }
 import ./notice { Notice }
 import ./samples { march }
 import ./steps {
   add_collection, add_mandate, anns_mandate, bos_mandate, bounce, business, go_to, reaches, revise,
-  set_email, state, test_keys, with_server,
+  set_email, state, test_keys, with_old_rows, with_server,
 }
 
 with scenarios
@@ -104,4 +104,29 @@ test "a notice that the relay puts off or never confirms is neither delivered no
     expect state(id) == "awaiting_notice 2027-03-04"
     expect business().get("/collections/{id}/notices").text_at("items.0.delivery") == "unconfirmed"
   })
+}
+
+test "a name with a line break or a tab is refused, and one in any alphabet isn't" {
+  with_server(() => {
+    for (name, status) in [
+      (`Ann\nLee`, 400),
+      (`Ann\tLee`, 400),
+      (`Ann\u2028Lee`, 400),
+      ("Zoë O'Brien-Ng", 201),
+    ] {
+      expect business().post("/mandates", anns_mandate.replace("Ann Lee", name)).status() == status
+    }
+  })
+}
+
+test "a name that was stored with a line break can be read, and is mailed with a space" {
+  with_old_rows(
+    ["insert into mandate values (default, E'Ann\\nLee', 'ann@example.com', 'EUR', 3, 2.5, false)"],
+    () => {
+      since = checkpoint()
+      expect business().get("/mandates/1").text_at("payer_name") == "Ann\nLee"
+      expect reaches(add_collection(1, 10_000, 4), "noticed", 4)
+      expect last_as_reply(since.outgoing_calls("MAIL")).body.starts_with("Dear Ann Lee,")
+    },
+  )
 }

@@ -1,6 +1,7 @@
 // The steps that the scenes share. A scene begins on Monday, March 1, 2027, just after 09:00.
 import json
 import keys { FakeKeys }
+import sql
 import server/db { Schema }
 import server/scenarios {
   Checkpoint, Reply, TestClient, as_user, becomes_true, checkpoint, mail_relay_address, move_clock,
@@ -33,6 +34,17 @@ pub fn with_server(autostart: Bool = true, scene: fn()) {
     database.Migrations.steps,
     autostart,
     settings: test_settings().map(setting => setting[..]),
+    scene,
+  )
+}
+
+// Runs it on rows that the first release stored, which had eight migrations.
+pub fn with_old_rows(inserts: [Sql], scene: fn()) {
+  test_db.run(
+    main.main,
+    database.Migrations.steps[..8],
+    settings: test_settings().map(setting => setting[..]),
+    inserts: inserts,
     scene,
   )
 }
