@@ -1,6 +1,8 @@
 // These scenes read the mail as its payer would.
+import json
 import keys
 import server/scenarios { Checkpoint, checkpoint, last_as_reply, set_peer, wait }
+import ./mandate { Email, Mandate, PayerName }
 import ./notice { Notice }
 import ./samples { march }
 import ./steps {
@@ -129,4 +131,56 @@ test "a name that was stored with a line break can be read, and is mailed with a
       expect last_as_reply(since.outgoing_calls("MAIL")).body.starts_with("Dear Ann Lee,")
     },
   )
+}
+
+// Every character that a name can't have.
+fn forbidden_chars() -> List<Char> {
+  codes = List.filled_by(0xa0, code => code).filter(code => code < 0x20 or code >= 0x7f)
+  (codes + [0x2028, 0x2029]).map(code => Char.of(u32(code)) else panic("it's no character"))
+}
+
+test "a new name is refused for each control character and separator, and not for their neighbours" {
+  with_server(() => {
+    neighbours = " ~\u{a0}\u{2027}\u{202a}".char_list()
+    (before, after) = each(("", "Ann"), ("Ann", "Lee"), ("Ann", ""))
+    for char in forbidden_chars() + neighbours {
+      name = "{before}{char}{after}"
+      reply = business().post("/mandates", anns_mandate.replace(`"Ann Lee"`, json.quote(name)))
+      expect reply.status() == if neighbours.has(char) { 201 } else { 400 }
+    }
+  })
+}
+
+fn mail_between(creditor: Str, payer_name: PayerName) -> smtp.Mail {
+  email: Email = "ann@example.com"
+  compose(
+    smtp.Mailbox { name: creditor, address: smtp.Address.parse(email) else panic("it's one") },
+    Letter {
+      notice_id: 1,
+      notice: Notice {
+        collection_id: 1,
+        email,
+        amount_cents: 100,
+        date: march(4),
+        requested_date: march(4),
+      },
+      mandate: Mandate { payer_name, email, currency: "EUR", notice_days: 3, tolerance_percent: 0 },
+    },
+  )
+}
+
+type Forbidden = Int where 0 <= it < 67
+
+test "whatever is in either name, the mail has it on one line" (parts: [(Char, Forbidden); 3]) {
+  var name = "A", spaced = "A"
+  for (char, index) in parts {
+    name.add("{char}{forbidden_chars()[index]}")
+    spaced.add(if forbidden_chars().has(char) { "  " } else { "{char} " })
+  }
+
+  mail = mail_between(creditor: name, name)
+  expect mail.text.lines() is [greeting, "", announcement, "", _, "", _]
+    and greeting == "Dear {spaced},"
+    and announcement.starts_with("{spaced} will collect ")
+  expect mail.sender.name == spaced and mail.to[0].name == spaced
 }
