@@ -35,5 +35,6 @@
 - Only a collection's latest notice counts, and drift is measured from that. Moving a collection to the date that this notice already names needs no other.
 - A bounce, or the relay's final refusal of an address or a mail, holds the collection until the mandate's address is set again, even to the same one. A held collection's `date` is out of date until then. One that bounces while it's `submitting` is only held once the bank has said that it lacks it, and setting the same address before then doesn't release it.
 - A new address doesn't undo a notice that was delivered to the old one. To have that sent again, report it as bounced.
+- A control character, U+2028 or U+2029 is mailed as a space, in a payer's name that was stored before those were refused, and in `CREDITOR_NAME`.
 - A mandate's notice period, tolerance and currency never change. Other terms need a new mandate.
 - Cancelling a mandate cancels its open collections. One that's `submitting` isn't tried again, and ends the next day as `submitted` if the bank has it, or else as `cancelled`. That doesn't set `cancel_requested`. A bounce stops its tries too.

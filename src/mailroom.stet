@@ -4,6 +4,7 @@ import settings
 import smtp
 import server/jobs
 import server/mail
+import ./mandate { is_control_or_separator }
 import ./notice
 import ./plan { Letter }
 
@@ -52,8 +53,19 @@ fn money(cents: Int, currency: Str) -> Text {
 
 expect money(5, "EUR") == "EUR 0.05" and money(123_450, "GBP") == "GBP 1,234.50"
 
+// So a name can't write lines of its own into a notice.
+fn on_one_line(name: Str) -> Text {
+  var line = ""
+  for char in name.chars {
+    line.push_char(if is_control_or_separator(char) { ' ' } else { char })
+  }
+
+  line
+}
+
 fn compose(sender: smtp.Mailbox, letter: Letter) -> smtp.Mail {
   mandate = letter.mandate
+  (creditor, payer) = (on_one_line(sender.name), on_one_line(mandate.payer_name))
   cents = letter.notice.amount_cents
   amount = money(cents, mandate.currency)
   leeway = notice.tolerance(cents, mandate.tolerance_percent)
@@ -65,13 +77,13 @@ fn compose(sender: smtp.Mailbox, letter: Letter) -> smtp.Mail {
 
   address = smtp.Address.parse(letter.notice.email) else panic("an Email is an address")
   smtp.Mail {
-    sender,
-    to: [smtp.Mailbox { name: mandate.payer_name, address }],
+    sender: smtp.Mailbox { ..sender, name: creditor },
+    to: [smtp.Mailbox { name: payer, address }],
     subject: "Direct debit of {amount} on {letter.notice.date}",
     text: """
-      Dear {mandate.payer_name},
+      Dear {payer},
 
-      {sender.name} will collect {amount} from your account by direct debit on {letter.notice.date}.
+      {creditor} will collect {amount} from your account by direct debit on {letter.notice.date}.
 
       {variation}
 

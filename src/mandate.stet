@@ -3,6 +3,16 @@ import smtp
 import sql { Row }
 
 pub type PayerName = Text where 1 <= it.char_count() <= 140 and not it.is_blank()
+
+// A mandate that's already stored may have any PayerName.
+pub type NewPayerName = PayerName
+  where not it.chars.any(char => is_control_or_separator(char)),
+    "can't have a line break or a control character"
+
+pub fn is_control_or_separator(char: Char) -> Bool {
+  Int(char) is 0..=0x1f | 0x7f..=0x9f | 0x2028 | 0x2029
+}
+
 pub type Email = Text where smtp.Address.parse(it) is not none, "must be an email address"
 
 pub type Currency = Text

@@ -8,7 +8,7 @@ import server/owned
 import server/row_ids { Id }
 import server/verbs { Verbs }
 import ./access { Business }
-import ./mandate { Currency, Email, Mandate, NoticeDays, PayerName, Percent }
+import ./mandate { Currency, Email, Mandate, NewPayerName, NoticeDays, Percent }
 import ./store { Mandates }
 
 pub fn add_routes(edit router: http.Router<Text>) {
@@ -20,7 +20,7 @@ pub fn add_routes(edit router: http.Router<Text>) {
 }
 
 data NewMandate is Json {
-  payer_name: PayerName,
+  payer_name: NewPayerName,
   email: Email,
   currency: Currency,
   notice_days: NoticeDays,
