@@ -11,7 +11,7 @@ import ./samples { march }
 import ./steps {
   test_keys, with_server, business, anns_mandate, bos_mandate, add_mandate, terms, add_collection,
   revise, bounce, set_email, cancel, state, reaches, go_to, go_to_moment, subjects, debits,
-  noticed_collection, is_cancel_requested,
+  noticed_collection, is_cancel_requested, with_old_rows,
 }
 
 with scenarios
@@ -46,6 +46,39 @@ test "a mandate with a bad field is refused" {
 
     expect business().get("/mandates").int_at("items.size") == 0
   })
+}
+
+fn add_mandate_in(currency: Str) -> Reply {
+  business().post("/mandates", anns_mandate.replace("EUR", currency))
+}
+
+test "a new mandate's currency has to be divided into hundredths" {
+  with_server(() => {
+    for currency in ["JPY", "KWD"] {
+      reply = add_mandate_in(currency)
+      expect reply.status() == 400 and reply.contains("hundredths")
+    }
+
+    expect add_mandate_in("CHF").status() == 201 and add_mandate_in("SEK").status() == 201
+  })
+}
+
+test "a mandate that was stored in yen still works, and so does its collection" {
+  with_old_rows(
+    [
+      "insert into mandate values (default, 'Ann Lee', 'ann@example.com', 'JPY', 3, 2.5, false)",
+      "insert into collection values (default, 1, 5000, '2027-03-04', '2027-03-04', 'awaiting_notice', null, now())",
+    ],
+    () => {
+      expect business().get("/mandates/1").text_at("currency") == "JPY"
+      expect reaches(1, "noticed", 4) and not is_cancel_requested(1)
+      go_to(4)
+      expect reaches(1, "submitted", 4) and debits() == ["5000 2027-03-04"]
+      later = add_collection(1, 5_000, 31)
+      expect business().post("/mandates/1/cancel", "").json_at("is_cancelled") == "true"
+      expect state(later) == "cancelled 2027-03-31"
+    },
+  )
 }
 
 test "every route needs the token" {
