@@ -6,6 +6,7 @@ import server/scenarios {
 }
 import sim
 import tasks
+import ./mandate
 import ./samples { march }
 
 import ./steps {
@@ -61,6 +62,25 @@ test "a new mandate's currency has to be divided into hundredths" {
 
     expect add_mandate_in("CHF").status() == 201 and add_mandate_in("SEK").status() == 201
   })
+}
+
+// The number of decimal places of each currency that doesn't have two, by ISO 4217.
+const other_places: List<(Int, Text)> = [
+  (0, "BIF CLP DJF GNF ISK JPY KMF KRW PYG RWF UGX UYI VND VUV XAF XOF XPF"),
+  (3, "BHD IQD JOD KWD LYD OMR TND"),
+  (4, "CLF UYW"),
+]
+
+test "every currency with other than two places is refused, and no other code is" {
+  with_server(() => {
+    for (_, codes) in other_places {
+      for code in codes.words() { expect add_mandate_in(code).status() == 400 }
+    }
+  })
+
+  letters = "ABCDEFGHIJKLMNOPQRSTUVWXYZ".char_list()
+  codes = letters.flat_map(a => letters.flat_map(b => letters.map(c => "{a}{b}{c}")))
+  expect codes.count(code => not mandate.has_hundredths(code)) == 26
 }
 
 test "a mandate that was stored in yen still works, and so does its collection" {

@@ -19,6 +19,14 @@ pub type Currency = Text
   where it.size == 3 and it.bytes.all(letter => letter is 'A'..='Z'),
     "must be three capital letters"
 
+// An amount is always in hundredths, and these have no smaller unit, or one of another size.
+const not_in_hundredths: List<Text> = [
+  "BHD", "BIF", "CLF", "CLP", "DJF", "GNF", "IQD", "ISK", "JOD", "JPY", "KMF", "KRW", "KWD", "LYD",
+  "OMR", "PYG", "RWF", "TND", "UGX", "UYI", "UYW", "VND", "VUV", "XAF", "XOF", "XPF",
+]
+
+pub fn has_hundredths(currency: Str) -> Bool { not not_in_hundredths.has(currency) }
+
 pub type Cents = Int where 1 <= it <= 99_999_999_999  // The most that a SEPA debit can be.
 pub type NoticeDays = Int where 1 <= it <= 365
 pub type Hundredths = Decimal(2)

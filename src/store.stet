@@ -12,7 +12,7 @@ import server/tables
 import ./calendar { Calendar }
 import ./collection { Collection, MailError }
 import ./plan { Plan }
-import ./mandate { Mandate }
+import ./mandate { Mandate, has_hundredths }
 import ./notice { Notice }
 
 pub type Mandates {}
@@ -53,6 +53,8 @@ pub fn next_notice_id(edit tx: Tx) -> Int { db_group.next_id(edit tx, "notice (i
 
 // Returns the new mandate's id.
 pub fn add_mandate(edit tx: Tx, new: Mandate) -> Int {
+  proved require has_hundredths(new.currency)
+
   row.required(tx.execute_one<Int>("""
     insert into {Mandates.rows()} (payer_name, email, currency, notice_days, tolerance_percent, is_cancelled)
     values ({new.payer_name}, {new.email}, {new.currency}, {new.notice_days}, {new.tolerance_percent}, false)
