@@ -5,10 +5,9 @@
 2. **Does a move to a later date need a new notice?** The spec's first line says "earlier", and its second paragraph says "when a date moves". Here every move needs one, with the full notice period. So a small move at the last moment defers the collection by a whole period.
 3. **Does a lower amount count as drift?** Here it does: the tolerance applies in both directions.
 4. **Whose business days?** Here they're Monday to Friday in UTC, less the holidays that the operator lists.
-5. **What's a cent in a currency that has none, such as JPY?** Here any three capital letters are a currency, and an amount is always in hundredths. So 10000 is mailed as "JPY 100.00", and the bank has to read it that way too.
-6. **Should there be a cut-off time for a notice?** Here the period is counted in dates, so with a period of one day, a notice at 23:59 allows a debit a minute later. A cut-off would count a late notice from the next business day.
-7. **Should a payer be told of a cancellation?** Here they aren't, so they still expect the debit that was announced.
-8. **Is 2,000 collections in a mandate's life enough?** The spec sets no limit. Cancelled ones count, and a daily debit reaches it in about eight years.
+5. **Should there be a cut-off time for a notice?** Here the period is counted in dates, so with a period of one day, a notice at 23:59 allows a debit a minute later. A cut-off would count a late notice from the next business day.
+6. **Should a payer be told of a cancellation?** Here they aren't, so they still expect the debit that was announced.
+7. **Is 2,000 collections in a mandate's life enough?** The spec sets no limit. Cancelled ones count, and a daily debit reaches it in about eight years.
 
 ## Rules that must always hold
 1. Nobody is charged unless a delivered notice for that collection was sent at least the notice period earlier.
@@ -36,5 +35,6 @@
 - A bounce, or the relay's final refusal of an address or a mail, holds the collection until the mandate's address is set again, even to the same one. A held collection's `date` is out of date until then. One that bounces while it's `submitting` is only held once the bank has said that it lacks it, and setting the same address before then doesn't release it.
 - A new address doesn't undo a notice that was delivered to the old one. To have that sent again, report it as bounced.
 - A control character, U+2028 or U+2029 is mailed as a space, in a payer's name that was stored before those were refused, and in `CREDITOR_NAME`.
+- A mandate that was stored in a currency that's now refused still works, in hundredths. So 5000 is mailed as "JPY 50.00".
 - A mandate's notice period, tolerance and currency never change. Other terms need a new mandate.
 - Cancelling a mandate cancels its open collections. One that's `submitting` isn't tried again, and ends the next day as `submitted` if the bank has it, or else as `cancelled`. That doesn't set `cancel_requested`. A bounce stops its tries too.

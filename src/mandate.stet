@@ -27,6 +27,10 @@ const not_in_hundredths: List<Text> = [
 
 pub fn has_hundredths(currency: Str) -> Bool { not not_in_hundredths.has(currency) }
 
+// A mandate that's already stored may have any Currency.
+pub type NewCurrency = Currency
+  where has_hundredths(it), "must be divided into hundredths, since every amount is in cents"
+
 pub type Cents = Int where 1 <= it <= 99_999_999_999  // The most that a SEPA debit can be.
 pub type NoticeDays = Int where 1 <= it <= 365
 pub type Hundredths = Decimal(2)

@@ -8,7 +8,7 @@ import server/owned
 import server/row_ids { Id }
 import server/verbs { Verbs }
 import ./access { Business }
-import ./mandate { Currency, Email, Mandate, NewPayerName, NoticeDays, Percent }
+import ./mandate { Email, Mandate, NewCurrency, NewPayerName, NoticeDays, Percent }
 import ./store { Mandates }
 
 pub fn add_routes(edit router: http.Router<Text>) {
@@ -22,7 +22,7 @@ pub fn add_routes(edit router: http.Router<Text>) {
 data NewMandate is Json {
   payer_name: NewPayerName,
   email: Email,
-  currency: Currency,
+  currency: NewCurrency,
   notice_days: NoticeDays,
   tolerance_percent: Percent,
 }
