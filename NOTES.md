@@ -1,13 +1,7 @@
 # Notes
 
 ## Open questions
-1. **When is a notice "delivered"?** Mail gives no receipt. Here a notice is delivered once the relay has accepted it, for as long as nobody reports a bounce. A bounce that's reported after the bank has the collection is recorded, but can't recall it.
-2. **Does a move to a later date need a new notice?** The spec's first line says "earlier", and its second paragraph says "when a date moves". Here every move needs one, with the full notice period. So a small move at the last moment defers the collection by a whole period.
-3. **Does a lower amount count as drift?** Here it does: the tolerance applies in both directions.
-4. **Whose business days?** Here they're Monday to Friday in UTC, less the holidays that the operator lists.
-5. **Should there be a cut-off time for a notice?** Here the period is counted in dates, so with a period of one day, a notice at 23:59 allows a debit a minute later. A cut-off would count a late notice from the next business day.
-6. **Should a payer be told of a cancellation?** Here they aren't, so they still expect the debit that was announced.
-7. **Is 2,000 collections in a mandate's life enough?** The spec sets no limit. Cancelled ones count, and a daily debit reaches it in about eight years.
+1. **Does the relay's final refusal, such as 550, belong to a run of failures?** Here it's a bounce, and ends the run. So a collection that's released from that hold shows no `mail_error` until another try fails, and its `mail_failing_since` starts again from then.
 
 ## Rules that must always hold
 1. Nobody is charged unless a delivered notice for that collection was sent at least the notice period earlier.
@@ -21,7 +15,9 @@
 9. `mail_error` never holds the relay's login.
 
 ## Other rules
-- The notice period is counted from the day that the notice is sent. A notice that's sent on a weekend or a holiday counts as sent on the next business day.
+- Business days are Monday to Friday in UTC, less the holidays that the operator lists.
+- A notice is delivered once the relay has accepted it, for as long as nobody reports a bounce. A bounce that's reported after the bank has the collection is recorded, but can't recall it.
+- The notice period is counted in dates, from the day that the notice is sent, with no cut-off time. So with a period of one day, a notice at 23:59 allows a debit a minute later. A notice that's sent on a weekend or a holiday counts as sent on the next business day.
 - A collection that's requested for a weekend or a holiday falls on the next business day. A date that has passed is refused.
 - A first notice is mailed two business days before it has to be, or at once if that day has passed. A notice that corrects another, or follows one that bounced, is mailed at once.
 - A notice that the relay doesn't take is tried until it does, and the collection is deferred as the days pass. That never counts as a bounce. Tries are up to ten minutes apart, and a correction or a new address waits for the next one. After a crash, a payer may get a notice twice.
@@ -30,11 +26,15 @@
 - A collection is submitted just after midnight UTC on its date, and tried all that day. From the first try it can't be revised, and a cancellation has to wait for the bank's answer, since the bank may have it.
 - If a collection's day passes without the bank getting it, it gets a new notice and is deferred, unless it has been cancelled meanwhile. It isn't charged late.
 - A change to the holidays is applied to every waiting collection soon after the server starts. If its notice is then too short, or names a holiday, it gets a new one at once.
-- Taking a holiday off the list doesn't undo a notice, unless its collection has been moved since.
+- Taking a holiday off the list leaves an announced day as it was, unless its collection has been moved since.
+- A move to a later date needs a new notice too, with the full notice period. So a small move at the last moment defers the collection by a whole period.
+- The tolerance applies in both directions, so a lower amount is drift too.
 - Only a collection's latest notice counts, and drift is measured from that. Moving a collection to the date that this notice already names needs no other.
 - A bounce, or the relay's final refusal of an address or a mail, holds the collection until the mandate's address is set again, even to the same one. A held collection's `date` is out of date until then. One that bounces while it's `submitting` is only held once the bank has said that it lacks it, and setting the same address before then doesn't release it.
 - A new address doesn't undo a notice that was delivered to the old one. To have that sent again, report it as bounced.
 - A control character, U+2028 or U+2029 is mailed as a space, in a payer's name that was stored before those were refused, and in `CREDITOR_NAME`.
 - A mandate that was stored in a currency that's now refused still works, in hundredths. So 5000 is mailed as "JPY 50.00".
 - A mandate's notice period, tolerance and currency never change. Other terms need a new mandate.
+- A mandate's limit of 2,000 collections counts the cancelled ones.
+- A payer isn't told of a cancellation.
 - Cancelling a mandate cancels its open collections. One that's `submitting` isn't tried again, and ends the next day as `submitted` if the bank has it, or else as `cancelled`. That doesn't set `cancel_requested`. A bounce stops its tries too.
