@@ -122,6 +122,16 @@ fn keep_rules<T: Owned>(
     }
   }
 
+  // Only a collection that's with the bank comes to have a late cancellation.
+  claim every id: Int {
+    if succeeds
+        and plan.collections.get(id) is some(stopped)
+        and stopped.cancel_requested
+        and (old plan).collections.get(id)?.cancel_requested != true {
+      stopped.status == :submitting
+    }
+  }
+
   // A late cancellation is never forgotten, and its collection never opens again or gets another
   // notice.
   claim every id: Int {
