@@ -25,7 +25,6 @@ claim never uses Db.write except [
   store.update,
   store.update_due,
   store.record_delivery,
-  store.record_mail_failure,
   store.end_submission,
   store.add_mandate,
   SimulatedBank.submit,

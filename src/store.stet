@@ -1,5 +1,5 @@
 // The tables. Other modules can read them, but change a plan only through `update`, `update_due`,
-// `record_delivery`, `record_mail_failure` or `end_submission`.
+// `record_delivery` or `end_submission`.
 import error
 import settings
 import sql
