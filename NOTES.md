@@ -1,7 +1,8 @@
 # Notes
 
 ## Open questions
-1. **Does the relay's final refusal, such as 550, belong to a run of failures?** Here it's a bounce, and ends the run. So a collection that's released from that hold shows no `mail_error` until another try fails, and its `mail_failing_since` starts again from then.
+1. **Is a `last_date` that a schedule was added with an end?** Here it is, so ending that schedule at a later date gives 409. A schedule can't be lengthened, and the later payments need a new one.
+2. **Should a price change reach a collection that was `submitting`, if the bank then turns out to lack it?** Here it doesn't. That collection gets its new notice for the amount that it kept, unless it's revised.
 
 ## Rules that must always hold
 1. Nobody is charged unless a delivered notice for that collection was sent at least the notice period earlier.
@@ -13,6 +14,11 @@
 7. Nobody is charged twice for one collection.
 8. A failed try to mail never counts as a delivered notice.
 9. `mail_error` never holds the relay's login.
+10. Each payment of a schedule gets exactly one collection, through crashes, restarts and several running copies, unless an end, the mandate's cancellation or its limit comes first. One that has been moved or cancelled is never made again.
+11. Once an end has been accepted, no new attempt begins to charge a payment that was scheduled after it.
+12. Nobody is charged under a schedule without the notice that any other collection needs.
+13. A collection's `schedule_id` and `scheduled_date` never change.
+14. A mandate never has more than 2,000 collections, whether they were entered or scheduled.
 
 ## Other rules
 - Business days are Monday to Friday in UTC, less the holidays that the operator lists.
@@ -21,7 +27,7 @@
 - A collection that's requested for a weekend or a holiday falls on the next business day. A date that has passed is refused.
 - A first notice is mailed two business days before it has to be, or at once if that day has passed. A notice that corrects another, or follows one that bounced, is mailed at once.
 - A notice that the relay doesn't take is tried until it does, and the collection is deferred as the days pass. That never counts as a bounce. Tries are up to ten minutes apart, and a correction or a new address waits for the next one. After a crash, a payer may get a notice twice.
-- A run of failures to mail ends when the collection's latest notice is delivered or bounces. A new day, a revision, a new address or a restart doesn't end it.
+- A run of failures to mail ends when the collection's latest notice is delivered or bounces. A new day, a revision, a new address or a restart doesn't end it. The relay's final refusal, such as 550, is a bounce, so a collection that's released from that hold starts a new run.
 - A try that the relay never confirms counts as failed. One that a crash cuts short isn't shown, and nor is one that fails while the database is down. `mail_error` leaves out the relay's own words, since they may repeat the login.
 - A collection is submitted just after midnight UTC on its date, and tried all that day. From the first try it can't be revised, and a cancellation has to wait for the bank's answer, since the bank may have it.
 - If a collection's day passes without the bank getting it, it gets a new notice and is deferred, unless it has been cancelled meanwhile. It isn't charged late.
@@ -35,6 +41,11 @@
 - A control character, U+2028 or U+2029 is mailed as a space, in a payer's name that was stored before those were refused, and in `CREDITOR_NAME`.
 - A mandate that was stored in a currency that's now refused still works, in hundredths. So 5000 is mailed as "JPY 50.00".
 - A mandate's notice period, tolerance and currency never change. Other terms need a new mandate.
-- A mandate's limit of 2,000 collections counts the cancelled ones.
+- A mandate's limit of 2,000 collections counts the cancelled ones, and its limit of 20 schedules counts those that have ended. If its schedules want more collections than it has room for, the room goes to whichever is worked on first.
 - A payer isn't told of a cancellation.
 - Cancelling a mandate cancels its open collections. One that's `submitting` isn't tried again, and ends the next day as `submitted` if the bank has it, or else as `cancelled`. That doesn't set `cancel_requested`. A bounce stops its tries too.
+- A payment's collection appears just after midnight UTC, 30 calendar days before its first notice is due by the holidays that are listed then.
+- An end and a price change go by a collection's `scheduled_date`, wherever it has been moved or deferred to. So one that's scheduled on or before the end is still charged, even if that falls after the end.
+- A revision only shields a collection from price changes if it changes the amount that the collection has then. It's then shielded for good, even if it's revised back.
+- `amounts` lists every price change that hasn't been replaced, even one that repeats the amount before it or begins after `last_date`.
+- A schedule can be ended after its mandate has been cancelled. Adding a schedule or changing its price there gives 409, even with a date that has passed.
