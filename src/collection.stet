@@ -34,11 +34,20 @@ pub data Collection is Row {
   // While the tries to mail its notice keep failing, when the first one did and why the latest did.
   mail_failing_since: Moment? = none,
   mail_error: MailError? = none,
+
+  // The payment that it was made for, unless the business entered it.
+  schedule_id: Int? = none,
+  scheduled_date: Date? = none,
 }
 
 // A first notice goes out this many business days before it has to, so that a short outage or a
 // bounce needn't defer the collection.
 const spare_days = 2
+
+// When the first notice is due for a collection that falls on `date`.
+pub fn first_notice_at(date: Date, mandate: Mandate, calendar: Calendar) -> Moment {
+  calendar.days_before(date, mandate.notice_days + spare_days).start_of_day()
+}
 
 // How long after its day a debit that was sent just before midnight may still be on its way.
 const settling_time = 10m
@@ -171,7 +180,7 @@ pub fn Collection.reschedule(
   @due_at = if has_had_notice {
     now  // The payer may have been told something that's no longer true.
   } else {
-    calendar.days_before(@date, mandate.notice_days + spare_days).start_of_day()
+    first_notice_at(@date, mandate, calendar)
   }
 }
 

@@ -35,6 +35,8 @@ data CollectionView is Row {
   cancel_requested: Bool,
   mail_failing_since: Moment?,
   mail_error: Text?,
+  schedule_id: Int?,
+  scheduled_date: Date?,
 }
 
 CollectionView is Json { writes_null = true }
@@ -53,7 +55,11 @@ fn add(_: Business, edit tx: Tx, mandate_id: Int, new: NewCollection) -> Created
   Created(view(edit tx, maps.last_key(saved.collections)))
 }
 
-data Filter is http.Query { mandate_id: Int? = none, status: Status? = none }
+data Filter is http.Query {
+  mandate_id: Int? = none,
+  schedule_id: Int? = none,
+  status: Status? = none,
+}
 
 // A Bool would take other words too, and a field of Filter would take an empty value.
 type TrueOrFalse = Text where it is "true" | "false", "must be true or false"
@@ -68,6 +74,7 @@ fn list(
 ) -> Page<CollectionView> {
   var rows = store.collections()
   if filter.mandate_id is some(mandate_id) { rows = rows.where("mandate_id = {mandate_id}") }
+  if filter.schedule_id is some(schedule_id) { rows = rows.where("schedule_id = {schedule_id}") }
   if filter.status is some(status) { rows = rows.where("status = {status}") }
   if mail.mail_failing is some(wanted) {
     rows = rows.where(

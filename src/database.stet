@@ -97,5 +97,36 @@ pub Migrations is db.Schema {
         where mail_failing_since is not null
         """,
     ),
+
+    // An older build would neither keep up a schedule nor stop it, so it mustn't start.
+    db.step(
+      "create_schedule",
+      """
+        create table schedule (
+          id bigserial primary key,
+          mandate_id bigint not null references mandate,
+          first_date date not null,
+          every text not null,
+          last_date date,
+          amounts jsonb not null,
+          next_date date check (next_date >= first_date and next_date <= last_date));
+        create index schedule_by_mandate on schedule (mandate_id, id)
+        """,
+    ).block_rollback(),
+    db.step(
+      "add_collection_schedule",
+      """
+        alter table collection
+          add column schedule_id bigint references schedule,
+          add column scheduled_date date
+        """,
+    ),
+    db.step(
+      "index_collection_by_payment",
+      """
+        create unique index concurrently if not exists collection_by_payment
+        on collection (schedule_id, scheduled_date) where schedule_id is not null
+        """,
+    ),
   ]
 }

@@ -17,6 +17,7 @@ import ./holidays
 import ./mailing
 import ./mailroom { Mailroom }
 import ./mandate_routes
+import ./schedule_routes
 import ./store
 import ./submitting
 
@@ -40,6 +41,7 @@ claim never uses store.end_submission except [submitting.save]
 fn add_routes(edit router: http.Router<Text>) {
   mandate_routes.add_routes(edit router)
   collection_routes.add_routes(edit router)
+  schedule_routes.add_routes(edit router)
   bank.add_routes(edit router)
   router.background(holidays.apply)
   router.background(mailing.run)

@@ -92,6 +92,7 @@ test "a mandate that was stored in yen still works, and so does its collection" 
     () => {
       expect business().get("/mandates/1").text_at("currency") == "JPY"
       expect reaches(1, "noticed", 4) and not is_cancel_requested(1)
+      expect business().get("/collections/1").json_at("schedule_id") == "null"
       go_to(4)
       expect reaches(1, "submitted", 4) and debits() == ["5000 2027-03-04"]
       later = add_collection(1, 5_000, 31)
@@ -116,7 +117,7 @@ test "every route needs the token" {
       }
     }
 
-    expect served_routes().size >= 14
+    expect served_routes().size >= 17
   })
 }
 

@@ -1,5 +1,5 @@
-// A mandate with its collections and their notices, as one value. Nothing here reads the clock or
-// the database.
+// A mandate with its schedules, its collections and their notices, as one value. Nothing here reads
+// the clock or the database.
 import error
 import maps
 import time { Date }
@@ -7,15 +7,18 @@ import ./calendar { Calendar }
 import ./collection { Collection, MailError }
 import ./mandate { Cents, Currency, Email, Mandate }
 import ./notice { Notice }
+import ./schedule { Schedule, appears_at }
 
 pub data Plan {
   mandate: Mandate,
+  schedules: Map<Int, Schedule> = Map(),
   collections: Map<Int, Collection> = Map(),
   notices: Map<Int, Notice> = Map(),
 }
 
 // Each change loads the whole plan. This allows one collection a week for 38 years.
-const max_collections = 2_000
+pub const max_collections = 2_000
+const max_schedules = 20
 
 fn Plan.collection(self, id: Int) -> Collection { @collections.get(id) else fail error.not_found() }
 
@@ -96,6 +99,18 @@ fn with_the_bank() -> error.Error {
   error.conflict("That collection has gone to the bank.", code: "with_the_bank")
 }
 
+fn Plan.refuse_if_cancelled(self) {
+  if @mandate.is_cancelled {
+    fail error.conflict("That mandate has been cancelled.", code: "cancelled")
+  }
+}
+
+fn Plan.refuse_if_full(self) {
+  if @collections.size >= max_collections {
+    fail error.conflict("A mandate can have {max_collections} collections.", code: "mandate_full")
+  }
+}
+
 pub fn Plan.add_collection(
   edit self,
   amount_cents: Cents,
@@ -120,14 +135,9 @@ pub fn Plan.add_collection(
     }
   }
 
-  if @mandate.is_cancelled {
-    fail error.conflict("That mandate has been cancelled.", code: "cancelled")
-  }
-
+  @refuse_if_cancelled()
   refuse_past(date, now)
-  if @collections.size >= max_collections {
-    fail error.conflict("A mandate can have {max_collections} collections.", code: "mandate_full")
-  }
+  @refuse_if_full()
 
   var added = Collection { amount_cents, requested_date: date, date }
   added.reschedule(none, has_had_notice: false, @mandate, calendar, now)
@@ -206,11 +216,13 @@ pub fn Plan.cancel_collection(edit self, id: Int) {
   }
 }
 
-// Cancels the mandate along with every collection that hasn't gone to the bank.
+// Cancels the mandate along with every collection that hasn't gone to the bank, and stops its
+// schedules.
 pub fn Plan.cancel_mandate(edit self) {
   claim @mandate.is_cancelled and every _, left in @collections { not left.status.is_open }
 
   @mandate.is_cancelled = true
+  for _, edit stopped in @schedules { stopped.next_date = none }
   for _, edit upcoming in @collections {
     if upcoming.status.is_open { upcoming.cancel() }
   }
@@ -226,6 +238,42 @@ pub fn Plan.set_email(edit self, take email: Email, calendar: Calendar, now: Mom
     if waiting.status != :held { continue }
     waiting.notice_id = none
     waiting.reschedule(none, has_had_notice: true, @mandate, calendar, now)
+  }
+}
+
+// ## Schedules
+
+// Adds a schedule under `new_id`, along with the collections whose time has already come.
+pub fn Plan.add_schedule(edit self, new_id: Int, added: Schedule, calendar: Calendar, now: Moment) {
+  @refuse_if_cancelled()
+  refuse_past(added.first_date, now)
+  @refuse_if_full()
+  if @schedules.size >= max_schedules {
+    fail error.conflict("A mandate can have {max_schedules} schedules.", code: "too_many_schedules")
+  }
+
+  maps.insert(edit @schedules, new_id, added)
+  @make_collections(new_id, calendar, now)
+}
+
+// Gives a collection to each of a schedule's payments whose time has come, while there's room. One
+// whose date has passed is deferred like any other.
+pub fn Plan.make_collections(edit self, id: Int, calendar: Calendar, now: Moment) {
+  edit found = @schedules.get(id) else fail error.not_found()
+  while found.next_date is some(date)
+      and @collections.size < max_collections
+      and appears_at(date, @mandate, calendar) <= now {
+    var made = Collection {
+      amount_cents: found.amount_on(date),
+      requested_date: date,
+      date,
+      schedule_id: id,
+      scheduled_date: date,
+    }
+
+    made.reschedule(none, has_had_notice: false, @mandate, calendar, now)
+    maps.add(edit @collections, made)
+    found.next_date = found.date_after(date)
   }
 }
 

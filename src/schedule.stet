@@ -2,11 +2,36 @@
 import json { Json }
 import sql { Row }
 import time { Date }
+import ./calendar { Calendar }
+import ./collection
+import ./mandate { Cents, Mandate }
 
 pub type Interval = week | month | quarter | year | month_end
 pub Interval is Json, Row
 
-pub data Schedule is Row { first_date: Date, every: Interval, last_date: Date? }
+pub data Price { from_date: Date, amount_cents: Cents }
+pub Price is Json { is_saved = true }
+
+pub data Schedule is Row {
+  first_date: Date,
+  every: Interval,
+  last_date: Date?,
+  amounts: json.AsText<List<Price>>,  // In date order, beginning at `first_date`.
+  next_date: Date?,  // The first payment that has no collection yet, if any is left.
+}
+
+pub fn Schedule.new(
+  amount_cents: Cents,
+  first_date: Date,
+  every: Interval,
+  last_date: Date?,
+) -> Schedule {
+  require last_date is not some(last) or last >= first_date
+  require every != :month_end or is_month_end(first_date)
+
+  amounts: List<Price> = [Price { from_date: first_date, amount_cents }]
+  Schedule { first_date, every, last_date, amounts: json.AsText(amounts), next_date: first_date }
+}
 
 pub fn is_month_end(date: Date) -> Bool { date == date.with_day(31) }
 
@@ -25,3 +50,16 @@ pub fn Schedule.date_after(self, date: Date) -> Date? {
 }
 
 pub fn Schedule.ends_before(self, date: Date) -> Bool { @last_date is some(last) and last < date }
+
+pub fn Schedule.amount_on(self, date: Date) -> Cents {
+  price = @amounts.value.last_where(price => price.from_date <= date)
+    else panic("no payment comes before the first price")
+  price.amount_cents
+}
+
+// A payment gets its collection this long before its first notice is due.
+const lead_time = 24h * 30
+
+pub fn appears_at(date: Date, mandate: Mandate, calendar: Calendar) -> Moment {
+  collection.first_notice_at(calendar.on_or_after(date), mandate, calendar) - lead_time
+}

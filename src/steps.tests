@@ -28,12 +28,13 @@ pub fn test_settings() -> List<Text> {
 }
 
 // Runs the real server, with its own mailroom and bank.
-pub fn with_server(autostart: Bool = true, scene: fn()) {
+pub fn with_server(autostart: Bool = true, inserts: [Sql] = [], scene: fn()) {
   test_db.run(
     main.main,
     database.Migrations.steps,
     autostart,
     settings: test_settings().map(setting => setting[..]),
+    inserts: inserts,
     scene,
   )
 }
@@ -125,4 +126,48 @@ pub fn noticed_collection(day: Int) -> Int {
   id = add_collection(add_mandate(), 10_000, day)
   expect reaches(id, "noticed", day)
   id
+}
+
+// ## Schedules
+
+// Each payment is EUR 100.00.
+pub fn schedule_terms(every: Str, first_date: Str, last_date: Str? = none) -> Text {
+  var body =
+    json.object().put("amount_cents", 10_000).put("every", every).put("first_date", first_date)
+  if last_date is some(last) { body = body.put("last_date", last) }
+  body.finish()
+}
+
+pub fn post_schedule(
+  mandate_id: Int,
+  every: Str,
+  first_date: Str,
+  last_date: Str? = none,
+) -> Reply {
+  business().post("/mandates/{mandate_id}/schedules", schedule_terms(every, first_date, last_date))
+}
+
+// Adds a mandate for Ann too, and returns the schedule's id.
+pub fn add_schedule(every: Str, first_date: Str, last_date: Str? = none) -> Int {
+  post_schedule(add_mandate(), every, first_date, last_date).int_at("id")
+}
+
+// Returns one field of each item in a list, with spaces between them, and with no quotes or 2027.
+pub fn column(path: Str, field: Str) -> Text {
+  listed = business().get(path)
+  List
+    .filled_by(listed.int_at("items.size"), i => listed.json_at("items.{i}.{field}"))
+    .join(" ")
+    .replace(`"`, "")
+    .replace("2027-", "")
+}
+
+// The same, for a schedule's collections.
+pub fn payments(schedule_id: Int, field: Str = "scheduled_date") -> Text {
+  column("/collections?schedule_id={schedule_id}", field)
+}
+
+// Returns the date, or "null".
+pub fn next_date(schedule_id: Int) -> Text {
+  business().get("/schedules/{schedule_id}").json_at("next_date").replace(`"`, "")
 }

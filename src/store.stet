@@ -23,6 +23,14 @@ pub Mandates is row_ids.Table {
   fn column() -> row_ids.Column { Mandates.whole().ids_in("id") }
 }
 
+pub type Schedules {}
+Schedules is tables.Shared { name = "schedule" }
+
+pub Schedules is row_ids.Table {
+  Key = Int
+  fn column() -> row_ids.Column { Schedules.whole().ids_in("id") }
+}
+
 pub type Collections {}
 Collections is tables.Shared { name = "collection" }
 
@@ -36,6 +44,7 @@ Notices is tables.Shared { name = "notice" }
 
 pub fn notices() -> sql.Rows<Notices> { Notices.rows().read_only() }
 pub fn collections() -> sql.Rows<Collections> { Collections.rows().read_only() }
+pub fn schedules() -> sql.Rows<Schedules> { Schedules.rows().read_only() }
 pub fn mandates() -> sql.Rows<Mandates> { Mandates.rows().read_only() }
 
 // A collection that a job has work to do on.
@@ -50,6 +59,7 @@ pub fn awaiting_bank() -> sql.Writable<Collections, sql.Everyone> {
 }
 
 pub fn next_notice_id(edit tx: Tx) -> Int { db_group.next_id(edit tx, "notice (id)") }
+pub fn next_schedule_id(edit tx: Tx) -> Int { db_group.next_id(edit tx, "schedule (id)") }
 
 // Returns the new mandate's id.
 pub fn add_mandate(edit tx: Tx, new: Mandate) -> Int {
@@ -64,6 +74,7 @@ pub fn add_mandate(edit tx: Tx, new: Mandate) -> Int {
 
 fn plan_tables(edit plan: Plan, edit group: db_group.Tables) {
   group.required_row("mandate (id)", edit plan.mandate)
+  group.rows("schedule (mandate_id, id)", edit plan.schedules)
   group.rows("collection (mandate_id, id)", edit plan.collections)
   group.rows("notice (mandate_id, id)", edit plan.notices)
 }

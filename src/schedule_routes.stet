@@ -1,0 +1,80 @@
+// The routes for schedules.
+import error
+import json { Json }
+import sql { Row }
+import time { Date }
+import server/db { Page, Tx }
+import server/http { Created }
+import server/owned
+import server/row_ids { Id }
+import server/verbs { Verbs }
+import ./access { Business }
+import ./mandate { Cents }
+import ./plan { max_collections }
+import ./schedule { Interval, Price, Schedule, is_month_end }
+import ./store { Schedules }
+
+pub fn add_routes(edit router: http.Router<Text>) {
+  router.change("POST /mandates/:mandate_id/schedules", add)
+  router.read("GET /schedules", list)
+  router.query("GET /schedules/:id", show)
+}
+
+data ScheduleView is Row {
+  id: Id<Schedules>,
+  mandate_id: Int,
+  first_date: Date,
+  every: Interval,
+  last_date: Date?,
+  amounts: json.AsText<List<Price>>,
+  next_date: Date?,
+  is_blocked: Bool,
+}
+
+ScheduleView is Json { writes_null = true }
+
+fn views() -> sql.Rows<ScheduleView> {
+  """
+    select *, next_date is not null and (
+      select count(*) from {store.collections()} where collection.mandate_id = schedule.mandate_id
+    ) >= {max_collections} as is_blocked
+    from {store.schedules()}
+    """
+}
+
+fn view(edit tx: Tx, id: Int) -> ScheduleView { error.found(tx.find<ScheduleView>(views(), id)) }
+
+data NewSchedule is Json {
+  amount_cents: Cents,
+  first_date: Date,
+  every: Interval,
+  last_date: Date? = none,
+}
+
+fn add(_: Business, edit tx: Tx, mandate_id: Int, new: NewSchedule) -> Created<ScheduleView> {
+  if new.every == :month_end and not is_month_end(new.first_date) {
+    fail error.bad_request("For month_end, first_date has to be the last day of its month.")
+  }
+
+  if new.last_date is some(last_date) and last_date < new.first_date {
+    fail error.bad_request("last_date can't be before first_date.")
+  }
+
+  added = Schedule(new.amount_cents, new.first_date, new.every, new.last_date)
+  id = store.next_schedule_id(edit tx)
+  _ = store.update(edit tx, mandate_id, (plan, calendar, now) => {
+    plan.add_schedule(id, added, calendar, now)
+  })
+
+  Created(view(edit tx, id))
+}
+
+data Filter is http.Query { mandate_id: Int? = none }
+
+fn list(_: Business, filter: Filter, paging: owned.Wanted<100>) -> Page<ScheduleView> {
+  var rows = views()
+  if filter.mandate_id is some(mandate_id) { rows = rows.where("mandate_id = {mandate_id}") }
+  db.page<ScheduleView>(rows, "id", paging.page())
+}
+
+fn show(_: Business, edit tx: Tx, id: Int) -> ScheduleView { view(edit tx, id) }

@@ -1,0 +1,135 @@
+// Scenes of schedules, on the real server.
+import keys
+import server/scenarios { kill, start, wait }
+import ./steps {
+  add_collection, add_mandate, add_schedule, business, cancel, column, debits, go_to_moment,
+  next_date, payments, post_schedule, revise, schedule_terms, terms, test_keys, with_server,
+}
+import ./samples { date }
+
+with scenarios
+with Keys, keys.KeyChecks = test_keys()
+
+// Lets the jobs work on the morning of each of these days.
+fn pass_days(first: Str, last: Str) {
+  for day in date(first).through(date(last)) {
+    go_to_moment(day.start_of_day() + 9h)
+    wait(3s)
+  }
+}
+
+test "a schedule is saved, and listed by its mandate" {
+  with_server(() => {
+    (_, ann, other) = (add_mandate(), add_mandate(), add_mandate())
+    added = post_schedule(ann, "month", "2027-03-31")
+    expect added.status() == 201
+    expect added.body
+      == `{"id":1,"mandate_id":2,"first_date":"2027-03-31","every":"month","last_date":null,"amounts":[{"from_date":"2027-03-31","amount_cents":10000}],"next_date":"2027-04-30","is_blocked":false}`
+    expect business().get("/schedules/1").body == added.body and payments(1) == "03-31"
+
+    expect post_schedule(other, "year", "9999-12-31", "9999-12-31").status() == 201
+    expect payments(2) == "" and next_date(2) == "9999-12-31"
+    expect column("/schedules", "id") == "1 2"
+      and column("/schedules?mandate_id={other}", "id") == "2"
+    expect business().get("/schedules/99").status() == 404
+    expect post_schedule(99, "month", "2027-03-31").status() == 404
+  })
+}
+
+test "a schedule with a bad field, or a first date that has passed, is refused" {
+  with_server(() => {
+    ann = add_mandate()
+    expect post_schedule(ann, "day", "2027-03-15").status() == 400
+    expect post_schedule(ann, "month_end", "2027-03-30").status() == 400
+    expect post_schedule(ann, "month", "2027-03-15", "2027-03-14").status() == 400
+    expect post_schedule(ann, "month", "2027-04-31").status() == 400
+    for_nothing = schedule_terms("month", "2027-03-15").replace("10000", "0")
+    expect business().post("/mandates/{ann}/schedules", for_nothing).status() == 400
+    expect post_schedule(ann, "month", "2027-02-26").status() == 422
+    expect column("/schedules", "id") == "" and column("/collections", "id") == ""
+
+    id = post_schedule(ann, "month", "2027-03-01", "2027-03-01").int_at("id")
+    expect payments(id) == "03-01" and payments(id, "date") == "03-04"
+  })
+}
+
+test "a schedule that's repeated under its key is added once" {
+  with_server(() => {
+    (path, client) =
+      ("/mandates/{add_mandate()}/schedules", business().with_header("idempotency-key", "k"))
+    body = schedule_terms("month_end", "2027-03-31")
+    expect client.post(path, body).body == client.post(path, body).body
+    expect column("/schedules", "id") == "1" and column("/collections", "id") == "1"
+  })
+}
+
+test "a mandate can have 20 schedules, which are listed a page at a time" {
+  with_server(() => {
+    for _ in 0..6 {
+      ann = add_mandate()
+      for _ in 0..20 {
+        expect post_schedule(ann, "year", "2030-01-01").status() == 201
+      }
+
+      expect post_schedule(ann, "year", "2030-01-01").status() == 409
+    }
+
+    first = business().get("/schedules")
+    expect first.int_at("items.size") == 100
+    expect business().get("/schedules?after={first.text_at("next")}").int_at("items.size") == 20
+  })
+}
+
+test "a payment that's cancelled or moved affects no other, and isn't made again" {
+  with_server(() => {
+    id = add_schedule("week", "2027-03-05", "2027-04-02")
+    expect payments(id) == "03-05 03-12 03-19 03-26 04-02" and next_date(id) == "null"
+    expect cancel(2).status() == 200 and revise(3, 10_000, 22).status() == 200
+    by_hand = business().post("/mandates/1/collections", terms(500, 9).replace("-03-", "-04-"))
+    expect by_hand.json_at("schedule_id") == "null" and by_hand.json_at("scheduled_date") == "null"
+
+    kill()
+    start([])
+    pass_days("2027-03-01", "2027-04-20")
+    expect payments(id) == "03-05 03-12 03-19 03-26 04-02"
+    expect payments(id, "schedule_id") == "1 1 1 1 1"
+    expect debits() == [
+      "10000 2027-03-05", "10000 2027-03-22", "10000 2027-03-30", "10000 2027-04-02",
+      "500 2027-04-09",
+    ]
+  })
+}
+
+// Mandate 1 has room for one more collection.
+const nearly_full: [Sql] = [
+  "insert into mandate values (default, 'Ann Lee', 'ann@example.com', 'EUR', 3, 2.5, false)",
+  """
+    insert into collection (mandate_id, amount_cents, requested_date, date, status)
+    select 1, 100, '2027-01-04', '2027-01-04', 'cancelled' from generate_series(1, 1999)
+    """,
+]
+
+test "a schedule is blocked by its mandate's limit, and stopped by its cancellation" {
+  with_server(inserts: nearly_full, () => {
+    added = post_schedule(1, "week", "2027-03-05")
+    expect added.status() == 201 and payments(1) == "03-05"
+    expect added.text_at("next_date") == "2027-03-12" and added.json_at("is_blocked") == "true"
+    expect post_schedule(1, "week", "2027-03-05").status() == 409
+    other = add_schedule("week", "2027-03-05")
+    expect column("/schedules", "is_blocked") == "true false"
+
+    expect business().post("/mandates/1/cancel", "").status() == 200
+    expect next_date(1) == "null" and column("/schedules", "is_blocked") == "false false"
+    expect payments(1, "status") == "cancelled" and next_date(other) == "2027-04-09"
+    expect business().post("/mandates/2/cancel", "").status() == 200
+    expect post_schedule(2, "week", "2027-03-05").status() == 409
+  })
+}
+
+test "a collection that's entered by hand can block a schedule" {
+  with_server(inserts: nearly_full, () => {
+    expect post_schedule(1, "year", "2027-06-01").json_at("is_blocked") == "false"
+    _ = add_collection(1, 100, 31)
+    expect column("/schedules", "is_blocked") == "true"
+  })
+}
