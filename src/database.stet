@@ -109,8 +109,10 @@ pub Migrations is db.Schema {
           every text not null,
           last_date date,
           amounts jsonb not null,
-          next_date date check (next_date >= first_date and next_date <= last_date));
-        create index schedule_by_mandate on schedule (mandate_id, id)
+          next_date date check (next_date >= first_date and next_date <= last_date),
+          due_at timestamptz);
+        create index schedule_by_mandate on schedule (mandate_id, id);
+        create index schedule_due on schedule (due_at, id) where due_at is not null
         """,
     ).block_rollback(),
     db.step(

@@ -18,6 +18,7 @@ import ./mailing
 import ./mailroom { Mailroom }
 import ./mandate_routes
 import ./schedule_routes
+import ./scheduling
 import ./store
 import ./submitting
 
@@ -44,6 +45,7 @@ fn add_routes(edit router: http.Router<Text>) {
   schedule_routes.add_routes(edit router)
   bank.add_routes(edit router)
   router.background(holidays.apply)
+  router.background(scheduling.run)
   router.background(mailing.run)
   router.background(submitting.run)
   router.health("/healthz", () => true)

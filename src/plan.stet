@@ -62,11 +62,15 @@ pub spec fn Plan.has_no_stale_failure(self, id: Int) -> Bool {
     or (shown.mail_failing_since is none and shown.mail_error is none)
 }
 
-// Fits every open collection to these holidays. A notice that they leave too short, or whose day
-// they close, is corrected at once.
+// Fits every schedule and open collection to these holidays. A notice that they leave too short, or
+// whose day they close, is corrected at once.
 pub fn Plan.reschedule_all(edit self, calendar: Calendar, now: Moment) {
   // No payer is left believing in a day on which they can't be charged.
   claim succeeds and every id: Int { @keeps_its_word(id, calendar) }
+
+  for _, edit recurring in @schedules {
+    if recurring.due_at is not none { recurring.set_due_at(@mandate, calendar) }
+  }
 
   ids = @collections.keys()
   for at, id in ids {
@@ -222,7 +226,7 @@ pub fn Plan.cancel_mandate(edit self) {
   claim @mandate.is_cancelled and every _, left in @collections { not left.status.is_open }
 
   @mandate.is_cancelled = true
-  for _, edit stopped in @schedules { stopped.next_date = none }
+  for _, edit recurring in @schedules { recurring.stop() }
   for _, edit upcoming in @collections {
     if upcoming.status.is_open { upcoming.cancel() }
   }
@@ -275,6 +279,9 @@ pub fn Plan.make_collections(edit self, id: Int, calendar: Calendar, now: Moment
     maps.add(edit @collections, made)
     found.next_date = found.date_after(date)
   }
+
+  found.set_due_at(@mandate, calendar)
+  if @collections.size >= max_collections { found.due_at = none }  // It never has room again.
 }
 
 // ## Notices

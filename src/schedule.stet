@@ -18,6 +18,7 @@ pub data Schedule is Row {
   last_date: Date?,
   amounts: json.AsText<List<Price>>,  // In date order, beginning at `first_date`.
   next_date: Date?,  // The first payment that has no collection yet, if any is left.
+  due_at: Moment? = none,  // When that payment gets its collection, unless the mandate is full.
 }
 
 pub fn Schedule.new(
@@ -62,4 +63,14 @@ const lead_time = 24h * 30
 
 pub fn appears_at(date: Date, mandate: Mandate, calendar: Calendar) -> Moment {
   collection.first_notice_at(calendar.on_or_after(date), mandate, calendar) - lead_time
+}
+
+pub fn Schedule.set_due_at(edit self, mandate: Mandate, calendar: Calendar) {
+  @due_at = @next_date.map(date => appears_at(date, mandate, calendar))
+}
+
+// No further payment gets a collection.
+pub fn Schedule.stop(edit self) {
+  @next_date = none
+  @due_at = none
 }

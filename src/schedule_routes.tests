@@ -1,22 +1,14 @@
 // Scenes of schedules, on the real server.
 import keys
-import server/scenarios { kill, start, wait }
+import server/scenarios { kill, start }
 import ./steps {
-  add_collection, add_mandate, add_schedule, business, cancel, column, debits, go_to_moment,
-  next_date, payments, post_schedule, revise, schedule_terms, terms, test_keys, with_server,
+  add_collection, add_mandate, add_schedule, business, cancel, column, debits, pass_days,
+  nearly_full, next_date, payments, post_schedule, revise, schedule_terms, terms, test_keys,
+  with_server,
 }
-import ./samples { date }
 
 with scenarios
 with Keys, keys.KeyChecks = test_keys()
-
-// Lets the jobs work on the morning of each of these days.
-fn pass_days(first: Str, last: Str) {
-  for day in date(first).through(date(last)) {
-    go_to_moment(day.start_of_day() + 9h)
-    wait(3s)
-  }
-}
 
 test "a schedule is saved, and listed by its mandate" {
   with_server(() => {
@@ -99,15 +91,6 @@ test "a payment that's cancelled or moved affects no other, and isn't made again
     ]
   })
 }
-
-// Mandate 1 has room for one more collection.
-const nearly_full: [Sql] = [
-  "insert into mandate values (default, 'Ann Lee', 'ann@example.com', 'EUR', 3, 2.5, false)",
-  """
-    insert into collection (mandate_id, amount_cents, requested_date, date, status)
-    select 1, 100, '2027-01-04', '2027-01-04', 'cancelled' from generate_series(1, 1999)
-    """,
-]
 
 test "a schedule is blocked by its mandate's limit, and stopped by its cancellation" {
   with_server(inserts: nearly_full, () => {

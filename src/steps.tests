@@ -5,11 +5,12 @@ import sql
 import server/db { Schema }
 import server/scenarios {
   Checkpoint, Reply, TestClient, as_user, becomes_true, checkpoint, mail_relay_address, move_clock,
+  wait,
 }
 import server/test_db
 import ./database
 import ./main
-import ./samples { march }
+import ./samples { date, march }
 
 const token: Str = "the business's token for tests"
 
@@ -130,6 +131,14 @@ pub fn noticed_collection(day: Int) -> Int {
 
 // ## Schedules
 
+// Lets the jobs work on the morning of each of these days.
+pub fn pass_days(first: Str, last: Str) {
+  for day in date(first).through(date(last)) {
+    go_to_moment(day.start_of_day() + 9h)
+    wait(3s)
+  }
+}
+
 // Each payment is EUR 100.00.
 pub fn schedule_terms(every: Str, first_date: Str, last_date: Str? = none) -> Text {
   var body =
@@ -171,3 +180,17 @@ pub fn payments(schedule_id: Int, field: Str = "scheduled_date") -> Text {
 pub fn next_date(schedule_id: Int) -> Text {
   business().get("/schedules/{schedule_id}").json_at("next_date").replace(`"`, "")
 }
+
+// Returns the days on which a collection's notices were sent, in the same form.
+pub fn notice_days(id: Int) -> Text {
+  column("/collections/{id}/notices", "sent_at").words().map(at => "{at.cut('T').0}").join(" ")
+}
+
+// Mandate 1 has room for one more collection.
+pub const nearly_full: [Sql] = [
+  "insert into mandate values (default, 'Ann Lee', 'ann@example.com', 'EUR', 3, 2.5, false)",
+  """
+    insert into collection (mandate_id, amount_cents, requested_date, date, status)
+    select 1, 100, '2027-01-04', '2027-01-04', 'cancelled' from generate_series(1, 1999)
+    """,
+]

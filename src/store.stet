@@ -6,6 +6,7 @@ import sql
 import time
 import server/db { Tx }
 import server/db_group
+import server/jobs_sql
 import server/row
 import server/row_ids
 import server/tables
@@ -47,7 +48,7 @@ pub fn collections() -> sql.Rows<Collections> { Collections.rows().read_only() }
 pub fn schedules() -> sql.Rows<Schedules> { Schedules.rows().read_only() }
 pub fn mandates() -> sql.Rows<Mandates> { Mandates.rows().read_only() }
 
-// A collection that a job has work to do on.
+// A collection or a schedule that a job has work to do on.
 pub data Due is sql.Row { id: Int, mandate_id: Int }
 
 pub fn awaiting_notice() -> sql.Writable<Collections, sql.Everyone> {
@@ -56,6 +57,10 @@ pub fn awaiting_notice() -> sql.Writable<Collections, sql.Everyone> {
 
 pub fn awaiting_bank() -> sql.Writable<Collections, sql.Everyone> {
   Collections.rows().where("status in ('noticed', 'submitting')")
+}
+
+pub fn schedule_times() -> jobs_sql.Times<Schedules, tables.Nobody> {
+  jobs_sql.times(Schedules.whole(), "due_at", key: "id")
 }
 
 pub fn next_notice_id(edit tx: Tx) -> Int { db_group.next_id(edit tx, "notice (id)") }
@@ -268,7 +273,11 @@ pub fn update<T: Owned>(
   mandate_id: Int,
   change: pure fn(edit Plan, Calendar, Moment) -> T fails error.Error,
 ) -> (T, Plan) {
-  // A job locks its collection before the plan. A route has to keep that order, or they deadlock.
+  // A job locks its schedule or collection before the plan. A route has to keep that order, or they
+  // deadlock. Schedules come first, so that the collections include any that one has just made.
+  _ = tx.all<Int>("""
+    select id from {Schedules.rows()} where mandate_id = {mandate_id} order by id for no key update
+    """)
   _ = tx.all<Int>("""
     select id from {Collections.rows()}
     where mandate_id = {mandate_id} and status not in ('submitted', 'cancelled')
@@ -279,7 +288,7 @@ pub fn update<T: Owned>(
   })
 }
 
-// Like `update`, for a job, which has locked the one collection that it changes.
+// Like `update`, for a job, which has locked the one collection or schedule that it changes.
 pub fn update_due<T: Owned>(
   edit tx: Tx,
   due: Due,

@@ -1,0 +1,111 @@
+// Scenes in which time passes, and a schedule gets its collections with no further request.
+import keys
+import tasks
+import server/scenarios { becomes_true, checkpoint, kill, start, start_command, wait }
+import server/test_db
+import ./samples { date, march }
+import ./steps {
+  add_collection, add_schedule, business, column, debits, go_to, go_to_moment, nearly_full,
+  next_date, notice_days, pass_days, payments, post_schedule, test_keys, with_server,
+}
+
+with scenarios
+with Keys, keys.KeyChecks = test_keys()
+
+test "a monthly schedule is announced and charged with no further request" {
+  set_time_limit(2m)
+  with_server(() => {
+    id = add_schedule("month", "2027-03-31")
+    expect payments(id) == "03-31" and next_date(id) == "2027-04-30"
+    pass_days("2027-03-01", "2027-03-23")
+    go_to_moment(march(24).start_of_day() - 10s)
+    wait(5s)
+    expect payments(id) == "03-31"
+    wait(10s)
+    expect payments(id) == "03-31 04-30"
+
+    pass_days("2027-03-24", "2027-08-02")
+    expect payments(id) == "03-31 04-30 05-31 06-30 07-31 08-31"
+    expect List.filled_by(5, i => notice_days(i + 1)).join(" ") == "03-22 04-23 05-24 06-23 07-26"
+    expect column("/bank/debits", "date") == "03-31 04-30 05-31 06-30 08-02"
+  })
+}
+
+test "two copies that start after months make each missed payment once, and defer it" {
+  set_time_limit(2m)
+  with_server(() => {
+    id = add_schedule("month", "2027-03-15")
+    pass_days("2027-03-01", "2027-03-16")
+    kill()
+    go_to_moment(date("2027-06-16").start_of_day() + 9h)
+    since = checkpoint()
+    copies = [start_command(""), start_command("PORT=9000")]
+    wait(10s)
+    expect business().with_port(9000).get("/schedules/{id}").text_at("next_date") == "2027-08-15"
+    expect payments(id) == "03-15 04-15 05-15 06-15 07-15"
+
+    pass_days("2027-06-16", "2027-06-22")
+    expect [2, 3, 4].all(missed => notice_days(missed) == "06-16")
+    expect since.outgoing_calls("MAIL").size == 3
+    expect column("/bank/debits", "date") == "03-15 06-21 06-21 06-21"
+    expect payments(id, "date") == "03-15 06-21 06-21 06-21 07-15"
+    for running in copies { expect running.exit_code() is none }
+  })
+}
+
+test "a change to the holidays moves the day on which a collection appears" {
+  // June 1's notice is due on May 25, or on May 20 with three more holidays.
+  (before, after, appears_on) = each(
+    ("", "2027-05-26,2027-05-27,2027-05-28", "2027-04-20"),
+    ("2027-05-26,2027-05-27,2027-05-28", "", "2027-04-25"),
+  )
+  with_server(() => {
+    kill()
+    start(["HOLIDAYS={before}"])
+    id = add_schedule("year", "2027-06-01")
+    kill()
+    start(["HOLIDAYS={after}"])
+    wait(3s)
+    go_to_moment(date(appears_on).start_of_day() - 1m)
+    wait(3s)
+    expect payments(id) == ""
+    pass_days(appears_on, appears_on)
+    expect payments(id) == "06-01"
+  })
+}
+
+test "schedules that fall due together share the last of a mandate's room, and then rest" {
+  with_server(inserts: nearly_full, () => {
+    for _ in 0..2 {
+      expect post_schedule(1, "week", "2027-06-01").status() == 201
+    }
+
+    pass_days("2027-07-01", "2027-07-01")
+    expect test_db.rows("select count(*) from collection") == [["2000"]]
+    expect test_db.rows("select count(due_at) from schedule") == [["0"]]
+    expect column("/schedules", "is_blocked") == "true true"
+    expect column("/schedules", "next_date") is "06-08 06-01" | "06-01 06-08"
+  })
+}
+
+test "a cancelled mandate's schedule gets no more collections" {
+  with_server(() => {
+    (stopped, kept) = (add_schedule("month", "2027-03-31"), add_schedule("month", "2027-03-31"))
+    expect business().post("/mandates/1/cancel", "").status() == 200
+    pass_days("2027-03-24", "2027-03-24")
+    expect payments(stopped, "status") == "cancelled" and payments(kept) == "03-31 04-30"
+  })
+}
+
+test "whatever fails while payments get their collections, each gets one" {
+  set_time_limit(5m)
+  with_server(() => {
+    id = add_schedule("week", "2027-06-01", "2027-06-08")
+    simulate(() => {
+      go_to_moment(date("2027-05-03").start_of_day() + 9h)
+      wait(1s)
+    })
+
+    expect becomes_true(1h, () => next_date(id) == "null") and payments(id) == "06-01 06-08"
+  })
+}
