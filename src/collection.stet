@@ -38,6 +38,7 @@ pub data Collection is Row {
   // The payment that it was made for, unless the business entered it.
   schedule_id: Int? = none,
   scheduled_date: Date? = none,
+  has_own_amount: Bool = false,  // The business has changed its amount, so no schedule may.
 }
 
 // A first notice goes out this many business days before it has to, so that a short outage or a

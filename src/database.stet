@@ -120,7 +120,8 @@ pub Migrations is db.Schema {
       """
         alter table collection
           add column schedule_id bigint references schedule,
-          add column scheduled_date date
+          add column scheduled_date date,
+          add column has_own_amount boolean not null default false
         """,
     ),
     db.step(

@@ -117,7 +117,7 @@ test "every route needs the token" {
       }
     }
 
-    expect served_routes().size >= 17
+    expect served_routes().size >= 18
   })
 }
 

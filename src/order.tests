@@ -16,7 +16,8 @@ import ./plan { Debit, Letter }
 import ./samples { march }
 import ./steps {
   add_collection, add_mandate, bounce, business, cancel, go_to, go_to_moment, is_cancel_requested,
-  mail_error, noticed_collection, reaches, revise, set_email, state, test_keys, test_settings,
+  add_schedule, payments, set_price, mail_error, noticed_collection, reaches, revise, set_email,
+  state, test_keys, test_settings,
 }
 
 // The day on which each notice first arrived.
@@ -377,5 +378,24 @@ test "a cancellation that races the bank's answer still stops the collection" {
     expect state(id).starts_with("cancelled") and is_cancel_requested(id) == (status == 202)
     expect Bank.submit.calls.size == tries and Bank.taken.is_empty()
     if status != 200 { expect status == 202 and Mailroom.send.calls.size == 1 }
+  })
+}
+
+// ## Schedules
+
+test "a new price leaves a collection that the bank has, or may have, as it is" {
+  is_down = each(false, true)
+  with_server(() => {
+    id = add_schedule("week", "2027-03-04", "2027-03-11")
+    expect reaches(1, "noticed", 4)
+    Bank.is_down = is_down
+    pass_days(4, 4)
+    expect set_price(id, 12_000, "2027-03-04").status() == 200
+    expect payments(id, "amount_cents") == "10000 12000"
+    pass_days(4, 4)
+    Bank.is_down = false
+    expect reaches(1, "submitted", 4, 2m)
+    pass_days(11, 11)
+    expect Bank.taken == Map.of_pairs([(1, 10_000), (2, 12_000)])
   })
 }

@@ -187,7 +187,11 @@ pub fn Plan.revise_collection(
     found.requested_date = moved
   }
 
-  if amount_cents is some(revised) { found.amount_cents = revised }
+  if amount_cents is some(revised) and revised != found.amount_cents {
+    found.amount_cents = revised
+    found.has_own_amount = true
+  }
+
   @reschedule(id, calendar, now)
 }
 
@@ -282,6 +286,33 @@ pub fn Plan.make_collections(edit self, id: Int, calendar: Calendar, now: Moment
 
   found.set_due_at(@mandate, calendar)
   if @collections.size >= max_collections { found.due_at = none }  // It never has room again.
+}
+
+// Sets the amount of a schedule's payments from that date on, and revises their collections.
+pub fn Plan.set_price(
+  edit self,
+  id: Int,
+  amount_cents: Cents,
+  from_date: Date,
+  calendar: Calendar,
+  now: Moment,
+) {
+  @refuse_if_cancelled()
+  refuse_past(from_date, now)
+  edit found = @schedules.get(id) else fail error.not_found()
+  found.set_amount(amount_cents, from_date)
+
+  for collection_id in @collections.keys() {
+    edit made = @collections[collection_id]
+    if made.schedule_id == id
+        and made.scheduled_date is some(date)
+        and date >= from_date
+        and made.status.is_open
+        and not made.has_own_amount {
+      made.amount_cents = amount_cents
+      @reschedule(collection_id, calendar, now)
+    }
+  }
 }
 
 // ## Notices

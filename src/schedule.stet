@@ -58,6 +58,13 @@ pub fn Schedule.amount_on(self, date: Date) -> Cents {
   price.amount_cents
 }
 
+// Sets the amount of every payment from that date on, in place of any earlier change.
+pub fn Schedule.set_amount(edit self, amount_cents: Cents, from_date: Date) {
+  from = max(from_date, @first_date)
+  @amounts.value.retain(price => price.from_date < from)
+  @amounts.value.push(Price { from_date: from, amount_cents })
+}
+
 // A payment gets its collection this long before its first notice is due.
 const lead_time = 24h * 30
 

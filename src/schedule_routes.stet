@@ -18,6 +18,7 @@ pub fn add_routes(edit router: http.Router<Text>) {
   router.change("POST /mandates/:mandate_id/schedules", add)
   router.read("GET /schedules", list)
   router.query("GET /schedules/:id", show)
+  router.change("PUT /schedules/:id/amount", set_amount)
 }
 
 data ScheduleView is Row {
@@ -78,3 +79,12 @@ fn list(_: Business, filter: Filter, paging: owned.Wanted<100>) -> Page<Schedule
 }
 
 fn show(_: Business, edit tx: Tx, id: Int) -> ScheduleView { view(edit tx, id) }
+
+fn set_amount(_: Business, edit tx: Tx, id: Int, price: Price) -> ScheduleView {
+  mandate_id = view(edit tx, id).mandate_id
+  _ = store.update(edit tx, mandate_id, (plan, calendar, now) => {
+    plan.set_price(id, price.amount_cents, price.from_date, calendar, now)
+  })
+
+  view(edit tx, id)
+}

@@ -2,9 +2,9 @@
 import keys
 import server/scenarios { kill, start }
 import ./steps {
-  add_collection, add_mandate, add_schedule, business, cancel, column, debits, pass_days,
-  nearly_full, next_date, payments, post_schedule, revise, schedule_terms, terms, test_keys,
-  with_server,
+  bounce, notice_days, set_email, set_price, add_collection, add_mandate, add_schedule, business,
+  cancel, column, debits, pass_days, nearly_full, next_date, payments, post_schedule, revise,
+  schedule_terms, terms, test_keys, with_server,
 }
 
 with scenarios
@@ -104,6 +104,7 @@ test "a schedule is blocked by its mandate's limit, and stopped by its cancellat
     expect business().post("/mandates/1/cancel", "").status() == 200
     expect next_date(1) == "null" and column("/schedules", "is_blocked") == "false false"
     expect payments(1, "status") == "cancelled" and next_date(other) == "2027-04-09"
+    expect set_price(1, 12_000, "2027-03-05").status() == 409
     expect business().post("/mandates/2/cancel", "").status() == 200
     expect post_schedule(2, "week", "2027-03-05").status() == 409
   })
@@ -114,5 +115,67 @@ test "a collection that's entered by hand can block a schedule" {
     expect post_schedule(1, "year", "2027-06-01").json_at("is_blocked") == "false"
     _ = add_collection(1, 100, 31)
     expect column("/schedules", "is_blocked") == "true"
+  })
+}
+
+// ## Changing the price
+
+test "a new price reaches existing collections under the rules for drift, unless one has its own" {
+  (price, notices, charged_on) = each((12_000, "03-05 03-10", "03-15"), (10_250, "03-05", "03-12"))
+  with_server(() => {
+    id = add_schedule("week", "2027-03-05")
+    pass_days("2027-03-01", "2027-03-10")
+    expect revise(3, 7_000, 19).status() == 200
+      and set_price(id, price, "2027-03-10").status() == 200
+    pass_days("2027-03-10", "2027-03-30")
+    expect notice_days(2) == notices
+    expect column("/bank/debits", "amount_cents") == "10000 {price} 7000 {price}"
+    expect column("/bank/debits", "date") == "03-05 {charged_on} 03-19 03-30"
+  })
+}
+
+test "a new price replaces the earlier changes from its date on" {
+  with_server(() => {
+    id = add_schedule("month", "2027-03-15")
+    expect set_price(id, 11_000, "2027-06-01").status() == 200
+    expect set_price(id, 12_000, "2027-09-01").int_at("amounts.size") == 3
+    expect set_price(id, 10_500, "2027-08-01").json_at("amounts")
+      == `[{"from_date":"2027-03-15","amount_cents":10000},{"from_date":"2027-06-01","amount_cents":11000},{"from_date":"2027-08-01","amount_cents":10500}]`
+    expect set_price(id, 9_000, "2027-02-26").status() == 422
+    expect set_price(id, 0, "2027-06-01").status() == 400
+    expect set_price(99, 9_000, "2027-06-01").status() == 404
+
+    pass_days("2027-08-15", "2027-08-15")
+    expect payments(id) == "03-15 04-15 05-15 06-15 07-15 08-15 09-15"
+    expect payments(id, "amount_cents") == "10000 10000 10000 11000 11000 10500 10500"
+  })
+}
+
+test "a price from before the first date counts from the first date" {
+  with_server(() => {
+    id = add_schedule("month", "2027-03-15")
+    expect set_price(id, 11_000, each("2027-03-01", "2027-03-15")).json_at("amounts")
+      == `[{"from_date":"2027-03-15","amount_cents":11000}]`
+    expect payments(id, "amount_cents") == "11000"
+  })
+}
+
+test "a new price goes by the scheduled date, and only a change of amount shields a collection" {
+  with_server(() => {
+    id = add_schedule("week", "2027-03-05")
+    other = post_schedule(1, "month", "2027-03-19").int_at("id")
+    by_hand = add_collection(1, 10_000, 19)
+    expect revise(1, 10_000, 31).status() == 200 and revise(2, 10_000, 8).status() == 200
+    expect revise(3, 7_000, 19).status() == 200 and revise(3, 10_000, 19).status() == 200
+    expect cancel(4).status() == 200
+    pass_days("2027-03-01", "2027-03-01")
+    expect bounce(1).text_at("status") == "held"
+
+    expect set_price(id, 12_000, "2027-03-12").status() == 200
+    expect payments(id, "amount_cents") == "10000 12000 10000 10000 12000"
+    expect payments(other, "amount_cents") == "10000"
+    expect business().get("/collections/{by_hand}").int_at("amount_cents") == 10_000
+    expect set_price(id, 13_000, "2027-03-05").status() == 200
+    expect payments(id, "amount_cents") == "13000 13000 10000 10000 13000"
   })
 }

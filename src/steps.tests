@@ -161,6 +161,11 @@ pub fn add_schedule(every: Str, first_date: Str, last_date: Str? = none) -> Int 
   post_schedule(add_mandate(), every, first_date, last_date).int_at("id")
 }
 
+pub fn set_price(schedule_id: Int, amount_cents: Int, from_date: Str) -> Reply {
+  body = json.object().put("amount_cents", amount_cents).put("from_date", from_date).finish()
+  business().put("/schedules/{schedule_id}/amount", body)
+}
+
 // Returns one field of each item in a list, with spaces between them, and with no quotes or 2027.
 pub fn column(path: Str, field: Str) -> Text {
   listed = business().get(path)
