@@ -49,3 +49,4 @@
 - A revision only shields a collection from price changes if it changes the amount that the collection has then. It's then shielded for good, even if it's revised back.
 - `amounts` lists every price change that hasn't been replaced, even one that repeats the amount before it or begins after `last_date`.
 - A schedule can be ended after its mandate has been cancelled. Adding a schedule or changing its price there gives 409, even with a date that has passed.
+- An end in the year 0 gives 400, since the database has no such year.

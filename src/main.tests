@@ -117,7 +117,7 @@ test "every route needs the token" {
       }
     }
 
-    expect served_routes().size >= 18
+    expect served_routes().size >= 19
   })
 }
 

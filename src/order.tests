@@ -15,9 +15,9 @@ import ./main
 import ./plan { Debit, Letter }
 import ./samples { march }
 import ./steps {
-  add_collection, add_mandate, bounce, business, cancel, go_to, go_to_moment, is_cancel_requested,
-  add_schedule, payments, set_price, mail_error, noticed_collection, reaches, revise, set_email,
-  state, test_keys, test_settings,
+  end_schedule, add_collection, add_mandate, bounce, business, cancel, go_to, go_to_moment,
+  is_cancel_requested, add_schedule, payments, set_price, mail_error, noticed_collection, reaches,
+  revise, set_email, state, test_keys, test_settings,
 }
 
 // The day on which each notice first arrived.
@@ -397,5 +397,49 @@ test "a new price leaves a collection that the bank has, or may have, as it is" 
     expect reaches(1, "submitted", 4, 2m)
     pass_days(11, 11)
     expect Bank.taken == Map.of_pairs([(1, 10_000), (2, 12_000)])
+  })
+}
+
+test "an end while the bank is down stops that day's debit, and every later one" {
+  with_server(() => {
+    id = add_schedule("week", "2027-03-04")
+    pass_days(1, 10)
+    Bank.is_down = true
+    pass_days(11, 11)
+    ended = end_schedule(id, "2027-03-03")
+    expect ended.status() == 200 and ended.json_at("next_date") == "null"
+    expect payments(id, "status")
+      == "submitted submitting cancelled cancelled cancelled cancelled cancelled"
+    expect payments(id, "cancel_requested") == "false true false false false false false"
+
+    tries = Bank.submit.calls.size
+    go_to(12)
+    Bank.is_down = false
+    expect reaches(2, "cancelled", 11, 2m)
+    steps.pass_days("2027-03-12", "2027-05-01")
+    expect payments(id) == "03-04 03-11 03-18 03-25 04-01 04-08 04-15"
+    expect Bank.submit.calls.size == tries and Bank.taken.keys() == [1]
+    expect end_schedule(id, "2027-03-03").status() == 200
+    expect end_schedule(id, "2027-03-31").status() == 409
+  })
+}
+
+test "an end that races the job stops the debit, or shows that it may have come too late" {
+  set_time_limit(5m)
+  with_server(() => {
+    id = add_schedule("month", "2027-03-04")
+    expect reaches(1, "noticed", 4)
+    go_to(4)
+    status = simulate(only: [], () => {
+      wait(100ms * Sim.below(10))
+      expect end_schedule(id, "2027-03-03").status() == 200
+      business().get("/collections/1").text_at("status")
+    })
+
+    wait(2s)
+    expect (Bank.submit never called) == (status == "cancelled")
+    expect payments(id, "status")
+      == if status == "cancelled" { "cancelled cancelled" } else { "submitted cancelled" }
+    if status == "submitting" { expect is_cancel_requested(1) }
   })
 }

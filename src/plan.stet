@@ -315,6 +315,27 @@ pub fn Plan.set_price(
   }
 }
 
+// Ends a schedule, and cancels the collections of its later payments as the business would.
+pub fn Plan.end_schedule(edit self, id: Int, last_date: Date) {
+  edit found = @schedules.get(id) else fail error.not_found()
+  if found.ends_before(last_date) {
+    fail error.conflict("That schedule already ends earlier.", code: "ends_earlier")
+  }
+
+  found.last_date = last_date
+  if found.next_date is some(date) and date > last_date { found.stop() }
+
+  for collection_id in @collections.keys() {
+    made = @collections[collection_id]
+    if made.schedule_id == id
+        and made.scheduled_date is some(date)
+        and date > last_date
+        and made.status != :submitted {
+      @cancel_collection(collection_id)
+    }
+  }
+}
+
 // ## Notices
 
 // All that's needed to mail a notice.

@@ -19,6 +19,7 @@ pub fn add_routes(edit router: http.Router<Text>) {
   router.read("GET /schedules", list)
   router.query("GET /schedules/:id", show)
   router.change("PUT /schedules/:id/amount", set_amount)
+  router.change("POST /schedules/:id/end", end)
 }
 
 data ScheduleView is Row {
@@ -86,5 +87,13 @@ fn set_amount(_: Business, edit tx: Tx, id: Int, price: Price) -> ScheduleView {
     plan.set_price(id, price.amount_cents, price.from_date, calendar, now)
   })
 
+  view(edit tx, id)
+}
+
+data End is Json { last_date: Date }
+
+fn end(_: Business, edit tx: Tx, id: Int, wanted: End) -> ScheduleView {
+  mandate_id = view(edit tx, id).mandate_id
+  _ = store.update(edit tx, mandate_id, (plan, _, _) => plan.end_schedule(id, wanted.last_date))
   view(edit tx, id)
 }

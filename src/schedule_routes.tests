@@ -2,9 +2,9 @@
 import keys
 import server/scenarios { kill, start }
 import ./steps {
-  bounce, notice_days, set_email, set_price, add_collection, add_mandate, add_schedule, business,
-  cancel, column, debits, pass_days, nearly_full, next_date, payments, post_schedule, revise,
-  schedule_terms, terms, test_keys, with_server,
+  end_schedule, bounce, notice_days, set_email, set_price, add_collection, add_mandate,
+  add_schedule, business, cancel, column, debits, pass_days, nearly_full, next_date, payments,
+  post_schedule, revise, schedule_terms, terms, test_keys, with_server,
 }
 
 with scenarios
@@ -177,5 +177,50 @@ test "a new price goes by the scheduled date, and only a change of amount shield
     expect business().get("/collections/{by_hand}").int_at("amount_cents") == 10_000
     expect set_price(id, 13_000, "2027-03-05").status() == 200
     expect payments(id, "amount_cents") == "13000 13000 10000 10000 13000"
+  })
+}
+
+// ## Ending
+
+test "an end cancels just that schedule's later payments, wherever they've been moved" {
+  with_server(() => {
+    id = add_schedule("week", "2027-03-05")
+    other = post_schedule(1, "month", "2027-03-19").int_at("id")
+    _ = add_collection(1, 10_000, 31)
+    expect revise(2, 10_000, 31).status() == 200 and revise(3, 7_000, 8).status() == 200
+
+    ended = end_schedule(id, "2027-03-12")
+    expect ended.text_at("last_date") == "2027-03-12" and ended.json_at("next_date") == "null"
+    expect column("/collections?status=cancelled", "id") == "3 4 5"
+    expect next_date(other) == "2027-04-19"
+  })
+}
+
+test "an end that's still to come leaves the payments up to it" {
+  with_server(() => {
+    id = add_schedule("month", "2027-03-15")
+    expect end_schedule(id, "2027-05-15").text_at("next_date") == "2027-04-15"
+    pass_days("2027-08-01", "2027-08-01")
+    expect payments(id) == "03-15 04-15 05-15" and next_date(id) == "null"
+  })
+}
+
+test "an end can be repeated or brought forward, but not put off" {
+  with_server(() => {
+    id = add_schedule("week", "2027-03-05", "2027-03-26")
+    expect end_schedule(id, "2027-03-27").status() == 409
+    expect end_schedule(id, "2027-03-26").status() == 200
+    expect end_schedule(id, "2027-03-25").status() == 200
+    expect end_schedule(id, "2027-03-26").status() == 409
+    expect end_schedule(id, "soon").status() == 400
+      and end_schedule(99, "2027-03-01").status() == 404
+    expect column("/collections?status=cancelled", "id") == "4"
+
+    expect business().post("/mandates/1/cancel", "").status() == 200
+    for long_ago in ["2026-01-01", "0001-01-01"] {
+      expect end_schedule(id, long_ago).text_at("last_date") == long_ago
+    }
+
+    expect end_schedule(id, "0000-01-01").status() == 400  // The database has no year 0.
   })
 }

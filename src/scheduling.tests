@@ -1,12 +1,14 @@
 // Scenes in which time passes, and a schedule gets its collections with no further request.
 import keys
+import sim
 import tasks
 import server/scenarios { becomes_true, checkpoint, kill, start, start_command, wait }
 import server/test_db
 import ./samples { date, march }
 import ./steps {
-  add_collection, add_schedule, business, column, debits, go_to, go_to_moment, nearly_full,
-  next_date, notice_days, pass_days, payments, post_schedule, test_keys, with_server,
+  end_schedule, set_price, add_collection, add_schedule, business, column, debits, go_to,
+  go_to_moment, nearly_full, next_date, notice_days, pass_days, payments, post_schedule, test_keys,
+  with_server,
 }
 
 with scenarios
@@ -107,5 +109,26 @@ test "whatever fails while payments get their collections, each gets one" {
     })
 
     expect becomes_true(1h, () => next_date(id) == "null") and payments(id) == "06-01 06-08"
+  })
+}
+
+test "a new price and an end that race the job reach the collections that it makes" {
+  set_time_limit(5m)
+  with_server(() => {
+    id = add_schedule("week", "2027-06-01")
+    go_to_moment(date("2027-05-10").start_of_day() + 9h)
+    statuses = simulate(only: [], () => {
+      wait(100ms * Sim.below(6))
+      tasks.all(
+        () => set_price(id, 12_000, "2027-06-08").status(),
+        () => end_schedule(id, "2027-06-08").status(),
+      )
+    })
+
+    wait(2s)
+    waiting = "/collections?status=awaiting_notice"
+    expect statuses == (200, 200) and next_date(id) == "null"
+    expect column(waiting, "scheduled_date") == "06-01 06-08"
+    expect column(waiting, "amount_cents") == "10000 12000"
   })
 }

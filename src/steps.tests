@@ -166,6 +166,11 @@ pub fn set_price(schedule_id: Int, amount_cents: Int, from_date: Str) -> Reply {
   business().put("/schedules/{schedule_id}/amount", body)
 }
 
+pub fn end_schedule(schedule_id: Int, last_date: Str) -> Reply {
+  business()
+    .post("/schedules/{schedule_id}/end", json.object().put("last_date", last_date).finish())
+}
+
 // Returns one field of each item in a list, with spaces between them, and with no quotes or 2027.
 pub fn column(path: Str, field: Str) -> Text {
   listed = business().get(path)
