@@ -7,6 +7,7 @@ import ./collection { Collection }
 import ./mandate { Cents, Mandate }
 import ./plan { Debit, Plan }
 import ./samples { march }
+import ./schedule { Schedule }
 
 type Days = Int where 0 <= it <= 12
 type Period = Int where 1 <= it <= 4
@@ -27,6 +28,8 @@ type Step =
   | set_amount(Amount)
   | move(Days)
   | cancel(whole_mandate: Bool)
+  | set_price(Amount)
+  | end_schedule(is_before_it: Bool)
   | bounce(is_latest: Bool)
   | set_email(is_new: Bool)
   | toggle_holiday(Days)
@@ -45,6 +48,8 @@ data World {
   period: Period,
   wanted_cents: Int,
   wanted_date: Date,
+  scheduled_date: Date?,
+  has_own_amount: Bool = false,
   now: Moment = march(1).start_of_day() + 9h,
   holidays: List<Date> = [],
   relay: RelayState = :works,
@@ -57,8 +62,10 @@ data World {
 }
 
 const id = 1
+const schedule_id = 7
 
-fn World.new(period: Period, ahead: Days) -> World {
+// The mandate has a schedule of one payment, which this collection may be for.
+fn World.new(period: Period, ahead: Days, is_scheduled: Bool) -> World {
   mandate = Mandate {
     payer_name: "Ann",
     email: "ann@example.com",
@@ -68,18 +75,28 @@ fn World.new(period: Period, ahead: Days) -> World {
   }
 
   (wanted_cents, wanted_date) = (Amount.usual.cents, march(1 + ahead))
+  var once = Schedule(wanted_cents, wanted_date, :week, wanted_date)
+  once.stop()
+  scheduled_date = if is_scheduled { some(wanted_date) } else { none }
   var only = Collection {
     amount_cents: wanted_cents,
     requested_date: wanted_date,
     date: wanted_date,
+    schedule_id: scheduled_date.map(_ => schedule_id),
+    scheduled_date,
   }
 
   only.reschedule(none, has_had_notice: false, mandate, Calendar([]), march(1).start_of_day() + 9h)
   World {
-    plan: Plan { mandate, collections: Map.of_pairs([(id, only)]) },
+    plan: Plan {
+      mandate,
+      schedules: Map.of_pairs([(schedule_id, once)]),
+      collections: Map.of_pairs([(id, only)]),
+    },
     period,
     wanted_cents,
     wanted_date,
+    scheduled_date,
   }
 }
 
@@ -180,6 +197,7 @@ fn World.work(edit self, days: Int) {
 fn World.revise(edit self, amount_cents: Cents?, date: Date?) {
   @plan.revise_collection(id, amount_cents, date, @calendar(), @now) catch _ { return }
   expect @charged_on is none
+  if amount_cents is not none and amount_cents != @wanted_cents { @has_own_amount = true }
   @wanted_cents = amount_cents else @wanted_cents
   @wanted_date = date else @wanted_date
 }
@@ -192,6 +210,33 @@ fn World.cancel(edit self, whole_mandate: Bool) {
   }
 
   @is_cancelled = true
+}
+
+fn World.set_price(edit self, amount_cents: Cents) {
+  is_too_late = @stored().status is :submitting | :submitted | :cancelled
+  @plan.set_price(schedule_id, amount_cents, @today(), @calendar(), @now) catch _ {
+    expect @is_cancelled
+    return
+  }
+
+  if @scheduled_date is some(date)
+      and date >= @today()
+      and not @has_own_amount
+      and not is_too_late {
+    expect @charged_on is none
+    @wanted_cents = amount_cents
+  }
+}
+
+fn World.end_schedule(edit self, is_before_it: Bool) {
+  last_date = if is_before_it {
+    time.date(march(1).start_of_day() - 24h)
+  } else {
+    @plan.schedules[schedule_id].first_date
+  }
+
+  @plan.end_schedule(schedule_id, last_date) catch _ { expect not is_before_it }
+  if is_before_it and @scheduled_date is not none { @is_cancelled = true }
 }
 
 fn World.bounce(edit self, is_latest: Bool) {
@@ -211,6 +256,8 @@ fn World.step(edit self, step: Step) {
     :set_amount(amount) => @revise(amount.cents, none)
     :move(days) => @revise(none, @in_days(days))
     :cancel(whole_mandate) => @cancel(whole_mandate)
+    :set_price(amount) => @set_price(amount.cents)
+    :end_schedule(is_before_it) => @end_schedule(is_before_it)
     :bounce(is_latest) => @bounce(is_latest)
     :set_email(is_new) => @set_email(is_new)
     :toggle_holiday(days) => {
@@ -252,9 +299,10 @@ fn World.finish(edit self) {
 test "whatever happens first, a payer is charged once, and as they were told" (
   period: Period,
   ahead: Days,
+  is_scheduled: Bool,
   steps: List<Step>,
 ) {
-  var world = World(period, ahead)
+  var world = World(period, ahead, is_scheduled)
   for step in steps { world.step(step) }
   world.finish()
 }
@@ -267,6 +315,8 @@ const next_steps: List<Step> = [
   :move(12),
   :cancel(false),
   :cancel(true),
+  :set_price(:too_little),
+  :end_schedule(true),
   :bounce(true),
   :set_email(false),
   :set_email(true),
@@ -285,7 +335,7 @@ const next_steps: List<Step> = [
 
 test "so they are after any three steps, once they've been told or their debit is in doubt" {
   (bank, days) = each((BankState.works, 0), (BankState.down, 3), (BankState.loses_replies, 3))
-  var start = World(3, 3)
+  var start = World(3, 3, is_scheduled: true)
   start.bank = bank
   start.work(days)
   expect start.stored().status == if days == 0 { :noticed } else { :submitting }
