@@ -64,7 +64,7 @@ fn add(_: Business, edit tx: Tx, mandate_id: Int, new: NewSchedule) -> Created<S
 
   added = Schedule(new.amount_cents, new.first_date, new.every, new.last_date)
   id = store.next_schedule_id(edit tx)
-  _ = store.update(edit tx, mandate_id, (plan, calendar, now) => {
+  store.update_schedule(edit tx, mandate_id, id, (plan, calendar, now) => {
     plan.add_schedule(id, added, calendar, now)
   })
 
@@ -83,7 +83,7 @@ fn show(_: Business, edit tx: Tx, id: Int) -> ScheduleView { view(edit tx, id) }
 
 fn set_amount(_: Business, edit tx: Tx, id: Int, price: Price) -> ScheduleView {
   mandate_id = view(edit tx, id).mandate_id
-  _ = store.update(edit tx, mandate_id, (plan, calendar, now) => {
+  store.update_schedule(edit tx, mandate_id, id, (plan, calendar, now) => {
     plan.set_price(id, price.amount_cents, price.from_date, calendar, now)
   })
 
@@ -94,6 +94,11 @@ data End is Json { last_date: Date }
 
 fn end(_: Business, edit tx: Tx, id: Int, wanted: End) -> ScheduleView {
   mandate_id = view(edit tx, id).mandate_id
-  _ = store.update(edit tx, mandate_id, (plan, _, _) => plan.end_schedule(id, wanted.last_date))
+  store.update_schedule(
+    edit tx,
+    mandate_id,
+    id,
+    (plan, _, _) => plan.end_schedule(id, wanted.last_date),
+  )
   view(edit tx, id)
 }

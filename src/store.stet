@@ -301,6 +301,23 @@ pub fn update_due<T: Owned>(
   answer
 }
 
+// Like `update`, for a change to just one schedule and its collections. It doesn't lock the others,
+// since that's slow while the jobs have a backlog of them.
+pub fn update_schedule(
+  edit tx: Tx,
+  mandate_id: Int,
+  id: Int,
+  change: pure fn(edit Plan, Calendar, Moment) fails error.Error,
+) {
+  _ = tx.one<Int>("select id from {Schedules.rows()} where id = {id} for no key update")
+  _ = tx.all<Int>("""
+    select id from {Collections.rows()}
+    where schedule_id = {id} and status not in ('submitted', 'cancelled')
+    order by id for no key update
+    """)
+  update_due(edit tx, Due { id, mandate_id }, change)
+}
+
 // Saves that the relay accepted one of this collection's notices.
 pub fn record_delivery(edit tx: Tx, due: Due, notice_id: Int, sent_at: Moment) {
   _ = update_plan(edit tx, due.mandate_id, (plan, calendar, now) => {

@@ -1,5 +1,5 @@
 #!/usr/bin/env python3
-"""Runs two copies of the built server on one database, and fills a mandate to its limit."""
+"""Runs two copies of the built server on one database, and fills mandates to their limits."""
 import datetime
 import json
 import os
@@ -12,6 +12,7 @@ from concurrent.futures import ThreadPoolExecutor
 TOKEN = "a token for this script only"
 PORTS = [int(os.environ["PORT"]), int(os.environ["PORT"]) + 1]
 MAX_COLLECTIONS = 2000
+MAX_SCHEDULES = 20
 TODAY = datetime.datetime.now(datetime.timezone.utc).date()
 MANDATE = {"payer_name": "é" * 140, "email": "ann@example.com", "currency": "EUR",
            "notice_days": 365, "tolerance_percent": 100}
@@ -101,6 +102,42 @@ def a_full_mandate_still_works(pool):
     assert with_status("awaiting_notice") == []
 
 
+def count(query):
+    total, after = 0, ""
+    while True:
+        page = call(0, "GET", f"/collections?{query}{after}")
+        total += len(page["items"])
+        if "next" not in page:
+            return total
+        after = f"&after={page['next']}"
+
+
+def schedules_fill_a_mandate(pool):
+    """With a year's notice, each weekly schedule begins with some 78 collections."""
+    mandate = add_mandate()
+    list(pool.map(lambda i: add_collection(i, mandate, "9999-12-31"), range(470)))
+    first = str(TODAY + datetime.timedelta(days=1))
+    terms = {"amount_cents": 100, "first_date": first, "every": "week"}
+    path = f"/mandates/{mandate}/schedules"
+    ids = list(pool.map(lambda i: call(i, "POST", path, terms, 201)["id"], range(MAX_SCHEDULES)))
+    call(0, "POST", path, terms, 409)
+    assert count(f"mandate_id={mandate}") == MAX_COLLECTIONS
+    schedules = call(1, "GET", f"/schedules?mandate_id={mandate}")["items"]
+    assert [schedule["is_blocked"] for schedule in schedules] == [True] * MAX_SCHEDULES
+
+    # These race each other, and the job that's mailing the notices.
+    def reprice_and_end(id):
+        price = {"amount_cents": 99_999_999_999, "from_date": first}
+        call(id, "PUT", f"/schedules/{id}/amount", price)
+        call(id + 1, "POST", f"/schedules/{id}/end", {"last_date": first})
+        made = call(id, "GET", f"/collections?schedule_id={id}")["items"]
+        assert {item["amount_cents"] for item in made} == {99_999_999_999}
+        assert [item["scheduled_date"] for item in made if item["status"] != "cancelled"] == [first]
+
+    list(pool.map(reprice_and_end, ids))
+    assert "40P01" not in read_logs(), "a route and a job deadlocked"
+
+
 def start(port):
     settings = {"PORT": str(port), "API_TOKEN": TOKEN, "SMTP": "log",
                 "CREDITOR_NAME": "Acme Water", "MAIL_FROM": "billing@acme.example"}
@@ -116,6 +153,7 @@ try:
         each_notice_is_mailed_once(pool)
         revisions_race_the_mailing_job(pool)
         a_full_mandate_still_works(pool)
+        schedules_fill_a_mandate(pool)
 finally:
     for server in servers:
         server.terminate()
