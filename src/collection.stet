@@ -191,6 +191,19 @@ pub fn Collection.cancel(edit self) {
   @forget_mail_failures()
 }
 
+// Cancels it as far as that's still possible. If the bank may have it, it isn't tried again, and
+// stays `submitting` until the bank has answered.
+pub fn Collection.withdraw(edit self) {
+  match @status {
+    :awaiting_notice | :noticed | :held => @cancel()
+    :submitting => {
+      @cancel_requested = true
+      @due_at = @settled_at()
+    }
+    :submitted | :cancelled => {}
+  }
+}
+
 fn Collection.forget_mail_failures(edit self) {
   @mail_failing_since = none
   @mail_error = none

@@ -22,18 +22,28 @@ const max_schedules = 20
 
 fn Plan.collection(self, id: Int) -> Collection { @collections.get(id) else fail error.not_found() }
 
-fn Plan.latest_notice(self, id: Int) -> Notice? {
-  latest =
-    @notices.get(try @collection(id).notice_id) else panic("a collection's notice is in its plan")
+fn latest_notice(found: Collection, id: Int, notices: Map<Int, Notice>) -> Notice? {
+  latest = notices.get(try found.notice_id) else panic("a collection's notice is in its plan")
   if latest.collection_id != id { panic("a collection's notice is its own") }
   latest
+}
+
+fn reschedule_open(
+  edit found: Collection,
+  id: Int,
+  notices: Map<Int, Notice>,
+  mandate: Mandate,
+  calendar: Calendar,
+  now: Moment,
+) {
+  has_had_notice = notices.any((_, sent) => sent.collection_id == id)
+  found.reschedule(latest_notice(found, id, notices), has_had_notice, mandate, calendar, now)
 }
 
 fn Plan.reschedule(edit self, id: Int, calendar: Calendar, now: Moment) {
   var found = @collection(id)
   if not found.status.is_open { return }
-  has_had_notice = @notices.any((_, sent) => sent.collection_id == id)
-  found.reschedule(@latest_notice(id), has_had_notice, @mandate, calendar, now)
+  reschedule_open(edit found, id, @notices, @mandate, calendar, now)
   @collections[id] = found
 }
 
@@ -213,15 +223,8 @@ pub fn Plan.cancel_collection(edit self, id: Int) {
   }
 
   edit found = @collections.get(id) else fail error.not_found()
-  match found.status {
-    :awaiting_notice | :noticed | :held => found.cancel()
-    :submitting => {
-      found.cancel_requested = true
-      found.due_at = found.settled_at()
-    }
-    :submitted => fail with_the_bank()
-    :cancelled => {}
-  }
+  if found.status == :submitted { fail with_the_bank() }
+  found.withdraw()
 }
 
 // Cancels the mandate along with every collection that hasn't gone to the bank, and stops its
@@ -302,15 +305,14 @@ pub fn Plan.set_price(
   edit found = @schedules.get(id) else fail error.not_found()
   found.set_amount(amount_cents, from_date)
 
-  for collection_id in @collections.keys() {
-    edit made = @collections[collection_id]
+  for made_id, edit made in @collections {
     if made.schedule_id == id
         and made.scheduled_date is some(date)
         and date >= from_date
         and made.status.is_open
         and not made.has_own_amount {
       made.amount_cents = amount_cents
-      @reschedule(collection_id, calendar, now)
+      reschedule_open(edit made, made_id, @notices, @mandate, calendar, now)
     }
   }
 }
@@ -325,13 +327,9 @@ pub fn Plan.end_schedule(edit self, id: Int, last_date: Date) {
   found.last_date = last_date
   if found.next_date is some(date) and date > last_date { found.stop() }
 
-  for collection_id in @collections.keys() {
-    made = @collections[collection_id]
-    if made.schedule_id == id
-        and made.scheduled_date is some(date)
-        and date > last_date
-        and made.status != :submitted {
-      @cancel_collection(collection_id)
+  for _, edit made in @collections {
+    if made.schedule_id == id and made.scheduled_date is some(date) and date > last_date {
+      made.withdraw()
     }
   }
 }
@@ -600,7 +598,7 @@ pub fn Plan.begin_submission(edit self, id: Int, calendar: Calendar, now: Moment
   }
 
   @reschedule(id, calendar, now)
-  latest = @latest_notice(id)
+  latest = latest_notice(@collection(id), id, @notices)
   edit found = @collections.get(id) else fail error.not_found()
   if found.status != :noticed and found.status != :submitting { return none }
 
