@@ -56,6 +56,11 @@ const settling_time = 10m
 // From when the bank's word on whether it has this collection's debit is final.
 pub fn Collection.settled_at(self) -> Moment { @date.start_of_day() + 24h + settling_time }
 
+// Whether no new attempt to charge it can ever begin.
+pub spec fn Collection.is_stopped(self) -> Bool {
+  @status is :cancelled | :submitted or (@status == :submitting and @cancel_requested)
+}
+
 // Whether `notice` was delivered in time, and still describes this collection.
 fn Collection.is_covered_by(self, notice: Notice, mandate: Mandate, calendar: Calendar) -> Bool {
   // Unless the holidays have changed since the notice was drafted, no earlier day would do.

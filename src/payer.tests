@@ -7,7 +7,7 @@ import ./collection { Collection }
 import ./mandate { Cents, Mandate }
 import ./plan { Debit, Plan }
 import ./samples { march }
-import ./schedule { Schedule }
+import ./schedule { Schedule, Terms }
 
 type Days = Int where 0 <= it <= 12
 type Period = Int where 1 <= it <= 4
@@ -75,7 +75,13 @@ fn World.new(period: Period, ahead: Days, is_scheduled: Bool) -> World {
   }
 
   (wanted_cents, wanted_date) = (Amount.usual.cents, march(1 + ahead))
-  var once = Schedule(wanted_cents, wanted_date, :week, wanted_date)
+  var once = Schedule(Terms {
+    amount_cents: wanted_cents,
+    first_date: wanted_date,
+    every: :week,
+    last_date: wanted_date,
+  })
+
   once.stop()
   scheduled_date = if is_scheduled { some(wanted_date) } else { none }
   var only = Collection {

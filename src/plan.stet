@@ -7,7 +7,7 @@ import ./calendar { Calendar }
 import ./collection { Collection, MailError }
 import ./mandate { Cents, Currency, Email, Mandate }
 import ./notice { Notice }
-import ./schedule { Schedule, appears_at }
+import ./schedule { Schedule, Terms, appears_at }
 
 pub data Plan {
   mandate: Mandate,
@@ -82,21 +82,14 @@ pub fn Plan.reschedule_all(edit self, calendar: Calendar, now: Moment) {
     if recurring.due_at is not none { recurring.set_due_at(@mandate, calendar) }
   }
 
-  ids = @collections.keys()
-  for at, id in ids {
-    invariant every other: Int { @collections.has(other) == (old self).collections.has(other) }
-    invariant every done in ids[..at] { @keeps_its_word(done, calendar) }
-    invariant every other: Int {
-      if (old self).has_no_stale_failure(other) { @has_no_stale_failure(other) }
+  for id, edit waiting in @collections {
+    invariant every done: Int {
+      if not _rest.has(done) { @keeps_its_word(done, calendar) }
     }
 
-    invariant every other: Int {
-      if (old self).is_unconfirmed(other) {
-        @is_unconfirmed(other) and @failing_since(other) == (old self).failing_since(other)
-      }
+    if waiting.status.is_open {
+      reschedule_open(edit waiting, id, @notices, @mandate, calendar, now)
     }
-
-    @reschedule(id, calendar, now)
   }
 }
 
@@ -146,6 +139,8 @@ pub fn Plan.add_collection(
       kept.amount_cents == amount_cents
         and kept.requested_date == date
         and kept.status == :awaiting_notice
+        and kept.schedule_id is none
+        and kept.scheduled_date is none
     }
   }
 
@@ -179,6 +174,7 @@ pub fn Plan.revise_collection(
     @collections.get(id) is some(revised)
       and revised.amount_cents == (amount_cents else was.amount_cents)
       and revised.requested_date == (date else was.requested_date)
+      and revised.has_own_amount == (was.has_own_amount or revised.amount_cents != was.amount_cents)
   }
 
   claim every other: Int {
@@ -254,26 +250,147 @@ pub fn Plan.set_email(edit self, take email: Email, calendar: Calendar, now: Mom
 
 // ## Schedules
 
+pub spec fn Plan.is_for_payment(self, id: Int, schedule_id: Int, date: Date) -> Bool {
+  @collections.get(id) is some(made)
+    and made.schedule_id == schedule_id
+    and made.scheduled_date == date
+}
+
+// Whether a collection's payment won't get another, and can't be charged if it's after the end.
+pub spec fn Plan.follows_its_schedule(self, id: Int) -> Bool {
+  made = @collections.get(id) else return true
+  schedule_id = made.schedule_id else return true
+  @schedules.get(schedule_id) is some(recurring)
+    and made.scheduled_date is some(date)
+    and recurring.has_passed(date)
+    and (recurring.last_date is not some(last) or date <= last or made.is_stopped())
+}
+
+// Whether a schedule's next payment, if it has one, is a real one, under a mandate that's in force.
+pub spec fn Plan.may_go_on(self, schedule_id: Int) -> Bool {
+  recurring = @schedules.get(schedule_id) else return true
+  recurring.is_on_track() and (recurring.next_date is none or not @mandate.is_cancelled)
+}
+
+pub spec fn Plan.has_sound_schedules(self) -> Bool {
+  (every id: Int { @follows_its_schedule(id) })
+    and every schedule_id: Int { @may_go_on(schedule_id) }
+}
+
 // Adds a schedule under `new_id`, along with the collections whose time has already come.
-pub fn Plan.add_schedule(edit self, new_id: Int, added: Schedule, calendar: Calendar, now: Moment) {
+pub fn Plan.add_schedule(edit self, new_id: Int, terms: Terms, calendar: Calendar, now: Moment) {
+  claim succeeds
+    == (not @mandate.is_cancelled
+      and terms.first_date >= time.date(now)
+      and (old self).collections.size < 2_000
+      and (old self).schedules.size < 20
+      and not (old self).schedules.has(new_id))
+
   @refuse_if_cancelled()
-  refuse_past(added.first_date, now)
+  refuse_past(terms.first_date, now)
   @refuse_if_full()
   if @schedules.size >= max_schedules {
     fail error.conflict("A mandate can have {max_schedules} schedules.", code: "too_many_schedules")
   }
 
-  maps.insert(edit @schedules, new_id, added)
+  maps.insert(edit @schedules, new_id, Schedule(terms))
   @make_collections(new_id, calendar, now)
+}
+
+// Whether the collections have gained exactly one for each payment that a schedule has moved past,
+// at its date and its price, and are otherwise as they were.
+spec fn has_made(
+  id: Int,
+  was: Schedule,
+  left: Schedule,
+  before: Map<Int, Collection>,
+  after: Map<Int, Collection>,
+) -> Bool {
+  after.size <= max(before.size, 2_000)
+    and (left.next_date is not some(next)
+      or (not was.has_passed(next) and (not was.is_on_track() or was.has_payment(next))))
+    and (every key: Int {
+      if before.has(key) { after.get(key) == before.get(key) }
+    })
+    and (every key: Int {
+      if not before.has(key) and after.get(key) is some(made) {
+        made.schedule_id == id
+          and made.scheduled_date == made.requested_date
+          and was.price_on(made.requested_date) == made.amount_cents
+          and (not was.is_on_track() or was.has_payment(made.requested_date))
+          and not was.has_passed(made.requested_date)
+          and left.has_passed(made.requested_date)
+          and made.status == :awaiting_notice
+          and made.due_at is not none
+          and made.notice_id is none
+          and not made.cancel_requested
+          and not made.has_own_amount
+      }
+    })
+    and (every key: Int, other: Int {
+      if not before.has(key)
+          and not before.has(other)
+          and after.get(key) is some(made)
+          and after.get(other) is some(twin)
+          and made.scheduled_date == twin.scheduled_date {
+        key == other
+      }
+    })
+    and every date: Date {
+      if was.is_on_track()
+          and was.has_payment(date)
+          and not was.has_passed(date)
+          and left.has_passed(date) {
+        any key: Int {
+          not before.has(key) and after.get(key) is some(made) and made.scheduled_date == date
+        }
+      }
+    }
 }
 
 // Gives a collection to each of a schedule's payments whose time has come, while there's room. One
 // whose date has passed is deferred like any other.
 pub fn Plan.make_collections(edit self, id: Int, calendar: Calendar, now: Moment) {
+  claim succeeds == (old self).schedules.has(id)
+
+  claim if (old self).schedules.get(id) is some(was) {
+    @schedules.get(id) is some(left)
+      and left == Schedule { ..was, next_date: left.next_date, due_at: left.due_at }
+      and has_made(id, was, left, (old self).collections, @collections)
+  }
+
+  // No collection appears before its time.
+  claim every other: Int {
+    if not (old self).collections.has(other) and @collections.get(other) is some(made) {
+      appears_at(made.requested_date, @mandate, calendar) <= now
+    }
+  }
+
+  claim every other: Int {
+    if other != id { @schedules.get(other) == (old self).schedules.get(other) }
+  }
+
+  // It only stops at a payment whose time is still to come, which is when its job is next due, or
+  // at the mandate's limit.
+  claim if @schedules.get(id) is some(left)
+      and left.next_date is some(next)
+      and @collections.size < 2_000 {
+    left.due_at is some(due_at) and due_at > now and due_at == appears_at(next, @mandate, calendar)
+  }
+
   edit found = @schedules.get(id) else fail error.not_found()
+  spec was = found
   while found.next_date is some(date)
       and @collections.size < max_collections
       and appears_at(date, @mandate, calendar) <= now {
+    invariant found == Schedule { ..was, next_date: found.next_date }
+    invariant has_made(id, was, found, (old self).collections, @collections)
+    invariant every other: Int {
+      if not (old self).collections.has(other) and @collections.get(other) is some(made) {
+        appears_at(made.requested_date, @mandate, calendar) <= now
+      }
+    }
+
     var made = Collection {
       amount_cents: found.amount_on(date),
       requested_date: date,
@@ -300,6 +417,32 @@ pub fn Plan.set_price(
   calendar: Calendar,
   now: Moment,
 ) {
+  claim succeeds
+    == (not @mandate.is_cancelled and from_date >= time.date(now) and (old self).schedules.has(id))
+
+  claim every date: Date {
+    if succeeds and (old self).schedules.get(id) is some(was) and date >= was.first_date {
+      @schedules.get(id) is some(changed)
+        and changed.price_on(date)
+          == if date >= from_date { some(amount_cents) } else { was.price_on(date) }
+    }
+  }
+
+  claim every other: Int {
+    if succeeds and (old self).collections.get(other) is some(was) {
+      @collections.get(other) is some(kept)
+        and if was.schedule_id == id
+            and was.scheduled_date is some(date)
+            and date >= from_date
+            and was.status is not :submitting | :submitted | :cancelled
+            and not was.has_own_amount {
+              kept.amount_cents == amount_cents and kept.requested_date == was.requested_date
+            } else {
+              kept == was
+            }
+    }
+  }
+
   @refuse_if_cancelled()
   refuse_past(from_date, now)
   edit found = @schedules.get(id) else fail error.not_found()
@@ -317,8 +460,37 @@ pub fn Plan.set_price(
   }
 }
 
+// What becomes of a collection when a schedule is ended.
+spec fn after_end(found: Collection?, schedule_id: Int, last_date: Date) -> Collection? {
+  was = try found
+  date = was.scheduled_date else return was
+  if was.schedule_id != schedule_id or date <= last_date { return was }
+  match was.status {
+    :submitted | :cancelled => was
+    :submitting => Collection { ..was, cancel_requested: true, due_at: was.settled_at() }
+    else => Collection {
+      ..was,
+      status: :cancelled,
+      due_at: none,
+      mail_failing_since: none,
+      mail_error: none,
+    }
+  }
+}
+
 // Ends a schedule, and cancels the collections of its later payments as the business would.
 pub fn Plan.end_schedule(edit self, id: Int, last_date: Date) {
+  claim succeeds
+    == ((old self).schedules.get(id) is some(was)
+      and (was.last_date is not some(last) or last_date <= last))
+
+  claim if succeeds { @schedules.get(id)?.last_date == last_date }
+  claim every other: Int {
+    if succeeds {
+      @collections.get(other) == after_end((old self).collections.get(other), id, last_date)
+    }
+  }
+
   edit found = @schedules.get(id) else fail error.not_found()
   if found.ends_before(last_date) {
     fail error.conflict("That schedule already ends earlier.", code: "ends_earlier")
@@ -328,6 +500,15 @@ pub fn Plan.end_schedule(edit self, id: Int, last_date: Date) {
   if found.next_date is some(date) and date > last_date { found.stop() }
 
   for _, edit made in @collections {
+    invariant every other: Int {
+      @collections.get(other)
+        == if _rest.has(other) {
+          (old self).collections.get(other)
+        } else {
+          after_end((old self).collections.get(other), id, last_date)
+        }
+    }
+
     if made.schedule_id == id and made.scheduled_date is some(date) and date > last_date {
       made.withdraw()
     }

@@ -5,7 +5,7 @@ import ./calendar { Calendar }
 import ./mandate { Cents, Mandate }
 import ./plan { Plan }
 import ./samples { march }
-import ./schedule { Interval, Schedule }
+import ./schedule { Interval, Terms }
 
 type Days = Int where 0 <= it <= 70
 type Offset = Int where -10 <= it <= 120  // Days from today.
@@ -70,7 +70,8 @@ fn World.new(every: Interval, ahead: Days, period: Period) -> World {
 
   payments = dates.filter(date => date <= last_date).map(date => Payment { date })
   var world = World { plan: Plan { mandate }, payments, last_date }
-  world.plan.add_schedule(id, Schedule(100, first, every, last_date), Calendar([]), world.now)
+  terms = Terms { amount_cents: 100, first_date: first, every, last_date }
+  world.plan.add_schedule(id, terms, Calendar([]), world.now)
   world.expect_collections()
   world
 }

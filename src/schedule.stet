@@ -21,23 +21,62 @@ pub data Schedule is Row {
   due_at: Moment? = none,  // When that payment gets its collection, unless the mandate is full.
 }
 
-pub fn Schedule.new(
-  amount_cents: Cents,
-  first_date: Date,
-  every: Interval,
-  last_date: Date?,
-) -> Schedule {
-  require last_date is not some(last) or last >= first_date
-  require every != :month_end or is_month_end(first_date)
+// What the business gives to add a schedule.
+pub data Terms { amount_cents: Cents, first_date: Date, every: Interval, last_date: Date? = none }
+  where @last_date is not some(last) or last >= @first_date, "last_date can't be before first_date",
+    @every != :month_end or is_month_end(@first_date),
+    "first_date has to be the last day of its month"
 
+pub Terms is Json
+
+pub fn Schedule.new(terms: Terms) -> Schedule {
+  claim result.next_date == terms.first_date and result.has_payment(terms.first_date)
+  claim every date: Date {
+    if date >= terms.first_date { result.price_on(date) == terms.amount_cents }
+  }
+
+  Terms { amount_cents, first_date, every, last_date } = terms
   amounts: List<Price> = [Price { from_date: first_date, amount_cents }]
   Schedule { first_date, every, last_date, amounts: json.AsText(amounts), next_date: first_date }
 }
 
-pub fn is_month_end(date: Date) -> Bool { date == date.with_day(31) }
+fn is_month_end(date: Date) -> Bool { date == date.with_day(31) }
+
+// Whether a payment is scheduled for that date.
+pub spec fn Schedule.has_payment(self, date: Date) -> Bool {
+  months = (date.year - @first_date.year) * 12 + date.month - @first_date.month
+  month_size = time.days_in_month(date.year, date.month)
+  is_the_day = date.day == min(@first_date.day, month_size)
+  date >= @first_date and (@last_date is not some(last) or date <= last) and match @every {
+    :week => (date.day_number() - @first_date.day_number()) % 7 == 0
+    :month => is_the_day
+    :quarter => is_the_day and months % 3 == 0
+    :year => is_the_day and months % 12 == 0
+    :month_end => date.day == month_size
+  }
+}
+
+pub spec fn Schedule.is_on_track(self) -> Bool {
+  @next_date is not some(next) or @has_payment(next)
+}
+
+// Whether the payment on that date has had its turn, so that it will never get another collection.
+pub spec fn Schedule.has_passed(self, date: Date) -> Bool {
+  @next_date is not some(next) or date < next
+}
 
 // Returns the date of the payment that follows the one on `date`, or none if that's the last.
 pub fn Schedule.date_after(self, date: Date) -> Date? {
+  claim if result is some(next) { next > date and not @ends_before(next) }
+
+  // It's a payment, and none is skipped.
+  claim if @has_payment(date) and result is some(next) { @has_payment(next) }
+  claim every later: Date {
+    if @has_payment(date) and later > date and @has_payment(later) {
+      result is some(next) and next <= later
+    }
+  }
+
   // The day comes from `first_date`, since a short month may have cut `date`'s.
   next = match @every {
     :week => try date.plus_days(7)
@@ -52,15 +91,49 @@ pub fn Schedule.date_after(self, date: Date) -> Date? {
 
 pub fn Schedule.ends_before(self, date: Date) -> Bool { @last_date is some(last) and last < date }
 
+// The amount of the last entry in `amounts` that has begun by that date.
+pub spec fn Schedule.price_on(self, date: Date) -> Cents? {
+  @amounts.value.filter(price => price.from_date <= date).last()?.amount_cents
+}
+
 pub fn Schedule.amount_on(self, date: Date) -> Cents {
+  claim @price_on(date) == result
+
   price = @amounts.value.last_where(price => price.from_date <= date)
     else panic("no payment comes before the first price")
   price.amount_cents
 }
 
+proof fn earlier_prices_stand(prices: [Price], from: Date, date: Date) {
+  require date < from
+  claim prices.filter(price => price.from_date < from).filter(price => price.from_date <= date)
+    == prices.filter(price => price.from_date <= date)
+
+  if prices.size > 0 { earlier_prices_stand(prices[..prices.size - 1], from, date) }
+}
+
 // Sets the amount of every payment from that date on, in place of any earlier change.
 pub fn Schedule.set_amount(edit self, amount_cents: Cents, from_date: Date) {
+  claim every date: Date {
+    if date >= @first_date and date >= from_date { @price_on(date) == amount_cents }
+  }
+
+  claim every date: Date {
+    if date < from_date { @price_on(date) == (old self).price_on(date) }
+  }
+
   from = max(from_date, @first_date)
+  prove every date: Date {
+    if date < from {
+      @amounts.value
+          .filter(price => price.from_date < from)
+          .filter(price => price.from_date <= date)
+        == @amounts.value.filter(price => price.from_date <= date)
+    }
+  } by {
+    earlier_prices_stand(@amounts.value, from, date)
+  }
+
   @amounts.value.retain(price => price.from_date < from)
   @amounts.value.push(Price { from_date: from, amount_cents })
 }

@@ -2,7 +2,13 @@ import ./samples
 
 // Returns the dates of up to `count` payments, with spaces between them.
 fn payments(every: Interval, first: Str, count: Int, last: Str? = none) -> Text {
-  schedule = Schedule(100, samples.date(first), every, last.map(text => samples.date(text)))
+  schedule = Schedule(Terms {
+    amount_cents: 100,
+    first_date: samples.date(first),
+    every,
+    last_date: last.map(text => samples.date(text)),
+  })
+
   var dates: List<Date> = [schedule.first_date]
   while dates.size < count {
     dates.push(schedule.date_after(dates[dates.size - 1]) else break)

@@ -9,9 +9,8 @@ import server/owned
 import server/row_ids { Id }
 import server/verbs { Verbs }
 import ./access { Business }
-import ./mandate { Cents }
 import ./plan { max_collections }
-import ./schedule { Interval, Price, Schedule, is_month_end }
+import ./schedule { Interval, Price, Terms }
 import ./store { Schedules }
 
 pub fn add_routes(edit router: http.Router<Text>) {
@@ -46,26 +45,10 @@ fn views() -> sql.Rows<ScheduleView> {
 
 fn view(edit tx: Tx, id: Int) -> ScheduleView { error.found(tx.find<ScheduleView>(views(), id)) }
 
-data NewSchedule is Json {
-  amount_cents: Cents,
-  first_date: Date,
-  every: Interval,
-  last_date: Date? = none,
-}
-
-fn add(_: Business, edit tx: Tx, mandate_id: Int, new: NewSchedule) -> Created<ScheduleView> {
-  if new.every == :month_end and not is_month_end(new.first_date) {
-    fail error.bad_request("For month_end, first_date has to be the last day of its month.")
-  }
-
-  if new.last_date is some(last_date) and last_date < new.first_date {
-    fail error.bad_request("last_date can't be before first_date.")
-  }
-
-  added = Schedule(new.amount_cents, new.first_date, new.every, new.last_date)
+fn add(_: Business, edit tx: Tx, mandate_id: Int, terms: Terms) -> Created<ScheduleView> {
   id = store.next_schedule_id(edit tx)
   store.update_schedule(edit tx, mandate_id, id, (plan, calendar, now) => {
-    plan.add_schedule(id, added, calendar, now)
+    plan.add_schedule(id, terms, calendar, now)
   })
 
   Created(view(edit tx, id))

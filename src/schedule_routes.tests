@@ -32,7 +32,8 @@ test "a schedule with a bad field, or a first date that has passed, is refused" 
   with_server(() => {
     ann = add_mandate()
     expect post_schedule(ann, "day", "2027-03-15").status() == 400
-    expect post_schedule(ann, "month_end", "2027-03-30").status() == 400
+    mid_month = post_schedule(ann, "month_end", "2027-03-30")
+    expect mid_month.status() == 400 and mid_month.contains("the last day of its month")
     expect post_schedule(ann, "month", "2027-03-15", "2027-03-14").status() == 400
     expect post_schedule(ann, "month", "2027-04-31").status() == 400
     for_nothing = schedule_terms("month", "2027-03-15").replace("10000", "0")

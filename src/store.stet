@@ -3,7 +3,7 @@
 import error
 import settings
 import sql
-import time
+import time { Date }
 import server/db { Tx }
 import server/db_group
 import server/jobs_sql
@@ -233,6 +233,70 @@ fn keep_rules<T: Owned>(
         and changed.notice_id is some(notice_id)
         and (old plan).notices.has(notice_id) {
       (old plan).collections.get(id) is some(was) and was.notice_id == notice_id
+    }
+  }
+
+  // A mandate never goes past its limit.
+  claim if succeeds and (old plan).collections.size <= 2_000 { plan.collections.size <= 2_000 }
+
+  // A collection stays with its payment, and one that has its own amount always will.
+  claim every id: Int {
+    if succeeds and (old plan).collections.get(id) is some(was) {
+      plan.collections.get(id) is some(kept)
+        and kept.schedule_id == was.schedule_id
+        and kept.scheduled_date == was.scheduled_date
+        and (kept.has_own_amount or not was.has_own_amount)
+    }
+  }
+
+  // A schedule keeps its dates, except that its end can be brought forward.
+  claim every id: Int {
+    if succeeds and (old plan).schedules.get(id) is some(was) {
+      plan.schedules.get(id) is some(kept)
+        and kept.first_date == was.first_date
+        and kept.every == was.every
+        and (was.last_date is not some(last) or (kept.last_date is some(end) and end <= last))
+    }
+  }
+
+  // Nothing that's scheduled after an end can be charged. The next two claims rest on this too, and
+  // it's true of a plan that has no schedules.
+  claim if succeeds and (old plan).has_sound_schedules() { plan.has_sound_schedules() }
+
+  // No payment gets a second collection.
+  claim every id: Int, other: Int {
+    if succeeds
+        and (old plan).has_sound_schedules()
+        and not (old plan).collections.has(id)
+        and plan.collections.get(id) is some(made)
+        and made.schedule_id is some(schedule_id)
+        and made.scheduled_date is some(date)
+        and plan.is_for_payment(other, schedule_id, date) {
+      other == id
+    }
+  }
+
+  // No payment is passed over without one, unless it's after the end or the mandate is cancelled.
+  claim every schedule_id: Int, date: Date {
+    if succeeds
+        and (old plan).has_sound_schedules()
+        and not plan.mandate.is_cancelled
+        and plan.schedules.get(schedule_id) is some(recurring)
+        and recurring.has_payment(date)
+        and recurring.has_passed(date)
+        and ((old plan).schedules.get(schedule_id) is not some(was) or not was.has_passed(date)) {
+      any id: Int { plan.is_for_payment(id, schedule_id, date) }
+    }
+  }
+
+  // No change leaves a schedule's next payment without a time for its job, while there's room.
+  claim every id: Int {
+    if succeeds
+        and plan.schedules.get(id) is some(waiting)
+        and waiting.next_date is not none
+        and waiting.due_at is none
+        and plan.collections.size < 2_000 {
+      (old plan).schedules.get(id) is some(was) and was.next_date is not none and was.due_at is none
     }
   }
 
