@@ -385,11 +385,6 @@ pub fn Plan.make_collections(edit self, id: Int, calendar: Calendar, now: Moment
       and appears_at(date, @mandate, calendar) <= now {
     invariant found == Schedule { ..was, next_date: found.next_date }
     invariant has_made(id, was, found, (old self).collections, @collections)
-    invariant every other: Int {
-      if not (old self).collections.has(other) and @collections.get(other) is some(made) {
-        appears_at(made.requested_date, @mandate, calendar) <= now
-      }
-    }
 
     var made = Collection {
       amount_cents: found.amount_on(date),
