@@ -1,8 +1,8 @@
 # Notes
 
 ## Open questions
-1. **Is a `last_date` that a schedule was added with an end?** Here it is, so ending that schedule at a later date gives 409. A schedule can't be lengthened, and the later payments need a new one.
-2. **Should a price change reach a collection that was `submitting`, if the bank then turns out to lack it?** Here it doesn't. That collection gets its new notice for the amount that it kept, unless it's revised.
+1. **Should a schedule lose its last payment when a new day puts that after `last_date`?** Here it does, by rule 11, unless the payment already has its collection. So a schedule on the 15th that ends on December 15 collects nothing for December once its day is 25, and that payment has to be entered by hand. It could instead stay on its old day.
+2. **Should an earlier day add a payment in the month of the end?** Here it doesn't, since payments stay in the same months, and by rule 11. So a schedule on the 15th that ends on June 10 collects nothing for June, even once its day is 5.
 
 ## Rules that must always hold
 1. Nobody is charged unless a delivered notice for that collection was sent at least the notice period earlier.
@@ -14,11 +14,13 @@
 7. Nobody is charged twice for one collection.
 8. A failed try to mail never counts as a delivered notice.
 9. `mail_error` never holds the relay's login.
-10. Each payment of a schedule gets exactly one collection, through crashes, restarts and several running copies, unless an end, the mandate's cancellation or its limit comes first. One that has been moved or cancelled is never made again.
+10. Each payment of a schedule gets exactly one collection, through crashes, restarts and several running copies, unless an end, the mandate's cancellation or its limit comes first. One that has been moved or cancelled is never made again, whatever its schedule's day becomes.
 11. Once an end has been accepted, no new attempt begins to charge a payment that was scheduled after it.
 12. Nobody is charged under a schedule without the notice that any other collection needs.
 13. A collection's `schedule_id` and `scheduled_date` never change.
 14. A mandate never has more than 2,000 collections, whether they were entered or scheduled.
+15. A change of day never touches another schedule, or a collection that the business entered or has moved elsewhere.
+16. A change of day never changes an existing collection's amount.
 
 ## Other rules
 - Business days are Monday to Friday in UTC, less the holidays that the operator lists.
@@ -45,8 +47,12 @@
 - A payer isn't told of a cancellation.
 - Cancelling a mandate cancels its open collections. One that's `submitting` isn't tried again, and ends the next day as `submitted` if the bank has it, or else as `cancelled`. That doesn't set `cancel_requested`. A bounce stops its tries too.
 - A payment's collection appears just after midnight UTC, 30 calendar days before its first notice is due by the holidays that are listed then.
-- An end and a price change go by a collection's `scheduled_date`, wherever it has been moved or deferred to. So one that's scheduled on or before the end is still charged, even if that falls after the end.
+- An end and a price change go by a collection's `scheduled_date`, wherever it has been moved or deferred to, even by a change of day. So one that's scheduled on or before the end is still charged, even if that falls after the end.
+- A `last_date` that a schedule was added with is an end, so ending that schedule at a later date gives 409. A schedule can't be lengthened, and the later payments need a new one.
+- A price change doesn't reach a `submitting` collection, even if the bank then turns out to lack it. That collection gets its new notice for the amount that it kept, unless it's revised.
 - A revision only shields a collection from price changes if it changes the amount that the collection has then. It's then shielded for good, even if it's revised back.
 - `amounts` lists every price change that hasn't been replaced, even one that repeats the amount before it or begins after `last_date`.
-- A schedule can be ended after its mandate has been cancelled. Adding a schedule or changing its price there gives 409, even with a date that has passed.
+- A schedule can be ended after its mandate has been cancelled. Adding a schedule or changing its price or its day there gives 409, even with a date that has passed or the day that it already has.
 - An end in the year 0 gives 400, since the database has no such year.
+- A collection that the business has moved follows changes of day again once it's moved back to the date that its schedule last gave it.
+- A payment that a change of day has put after the end comes back if another change puts it on or before the end. It doesn't if the schedule has been ended again meanwhile, or if it's the only one left and its new date has passed.
