@@ -131,5 +131,16 @@ pub Migrations is db.Schema {
         on collection (schedule_id, scheduled_date) where schedule_id is not null
         """,
     ),
+
+    // An older build would go back to the first date's day, so it mustn't start.
+    db.step(
+      "add_schedule_day",
+      """
+        alter table schedule add column day integer check (day between 1 and 31);
+        update schedule set day = extract(day from first_date)
+        where every not in ('week', 'month_end');
+        alter table schedule add check ((day is null) = (every in ('week', 'month_end')))
+        """,
+    ).block_rollback(),
   ]
 }

@@ -9,17 +9,20 @@ import ./mandate { Cents, Mandate }
 pub type Interval = week | month | quarter | year | month_end
 pub Interval is Json, Row
 
+pub type Day = Int where 1 <= it <= 31
+
 pub data Price { from_date: Date, amount_cents: Cents }
 pub Price is Json { is_saved = true }
 
 pub data Schedule is Row {
   first_date: Date,
   every: Interval,
+  day: Day?,  // The day of the month for every payment but the first.
   last_date: Date?,
   amounts: json.AsText<List<Price>>,  // In date order, beginning at `first_date`.
   next_date: Date?,  // The first payment that has no collection yet, if any is left.
   due_at: Moment? = none,  // When that payment gets its collection, unless the mandate is full.
-}
+} where (@day is none) == (@every is :week | :month_end)
 
 // What the business gives to add a schedule.
 pub data Terms { amount_cents: Cents, first_date: Date, every: Interval, last_date: Date? = none }
@@ -37,7 +40,15 @@ pub fn Schedule.new(terms: Terms) -> Schedule {
 
   Terms { amount_cents, first_date, every, last_date } = terms
   amounts: List<Price> = [Price { from_date: first_date, amount_cents }]
-  Schedule { first_date, every, last_date, amounts: json.AsText(amounts), next_date: first_date }
+  day: Day? = if every is :week | :month_end { none } else { first_date.day }
+  Schedule {
+    first_date,
+    every,
+    day,
+    last_date,
+    amounts: json.AsText(amounts),
+    next_date: first_date,
+  }
 }
 
 fn is_month_end(date: Date) -> Bool { date == date.with_day(31) }

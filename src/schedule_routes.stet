@@ -26,6 +26,7 @@ data ScheduleView is Row {
   mandate_id: Int,
   first_date: Date,
   every: Interval,
+  day: Int?,
   last_date: Date?,
   amounts: json.AsText<List<Price>>,
   next_date: Date?,

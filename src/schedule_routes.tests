@@ -16,7 +16,7 @@ test "a schedule is saved, and listed by its mandate" {
     added = post_schedule(ann, "month", "2027-03-31")
     expect added.status() == 201
     expect added.body
-      == `{"id":1,"mandate_id":2,"first_date":"2027-03-31","every":"month","last_date":null,"amounts":[{"from_date":"2027-03-31","amount_cents":10000}],"next_date":"2027-04-30","is_blocked":false}`
+      == `{"id":1,"mandate_id":2,"first_date":"2027-03-31","every":"month","day":31,"last_date":null,"amounts":[{"from_date":"2027-03-31","amount_cents":10000}],"next_date":"2027-04-30","is_blocked":false}`
     expect business().get("/schedules/1").body == added.body and payments(1) == "03-31"
 
     expect post_schedule(other, "year", "9999-12-31", "9999-12-31").status() == 201

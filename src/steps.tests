@@ -40,11 +40,11 @@ pub fn with_server(autostart: Bool = true, inserts: [Sql] = [], scene: fn()) {
   )
 }
 
-// Runs it on rows that the first release stored, which had eight migrations.
-pub fn with_old_rows(inserts: [Sql], scene: fn()) {
+// Runs it on rows that an earlier release stored. The first had eight migrations.
+pub fn with_old_rows(inserts: [Sql], migrations: Int = 8, scene: fn()) {
   test_db.run(
     main.main,
-    database.Migrations.steps[..8],
+    database.Migrations.steps[..migrations],
     settings: test_settings().map(setting => setting[..]),
     inserts: inserts,
     scene,
