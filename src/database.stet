@@ -142,5 +142,16 @@ pub Migrations is db.Schema {
         alter table schedule add check ((day is null) = (every in ('week', 'month_end')))
         """,
     ).block_rollback(),
+
+    // This does what `Schedule.set_end` would have done.
+    db.step(
+      "add_schedule_last_month",
+      """
+        alter table schedule add column last_month integer;
+        update schedule set last_month = extract(year from last_date) * 12 + extract(month from last_date)
+          - (day > extract(day from last_date) and extract(day from last_date + 1) <> 1)::integer
+        where day is not null and last_date is not null
+        """,
+    ),
   ]
 }

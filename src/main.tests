@@ -117,7 +117,7 @@ test "every route needs the token" {
       }
     }
 
-    expect served_routes().size >= 19
+    expect served_routes().size >= 20
   })
 }
 

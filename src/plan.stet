@@ -7,7 +7,7 @@ import ./calendar { Calendar }
 import ./collection { Collection, MailError }
 import ./mandate { Cents, Currency, Email, Mandate }
 import ./notice { Notice }
-import ./schedule { Schedule, Terms, appears_at }
+import ./schedule { Day, Schedule, Terms, appears_at }
 
 pub data Plan {
   mandate: Mandate,
@@ -455,6 +455,19 @@ pub fn Plan.set_price(
   }
 }
 
+// Puts a schedule's payments on another day of the month.
+pub fn Plan.set_day(edit self, id: Int, day: Day, calendar: Calendar, now: Moment) {
+  @refuse_if_cancelled()
+  edit found = @schedules.get(id) else fail error.not_found()
+  if found.day is none {
+    fail error.conflict("That schedule has no day of the month.", code: "has_no_day")
+  }
+
+  if found.day == day { return }
+  found.set_day(day)
+  @make_collections(id, calendar, now)
+}
+
 // What becomes of a collection when a schedule is ended.
 spec fn after_end(found: Collection?, schedule_id: Int, last_date: Date) -> Collection? {
   was = try found
@@ -491,8 +504,7 @@ pub fn Plan.end_schedule(edit self, id: Int, last_date: Date) {
     fail error.conflict("That schedule already ends earlier.", code: "ends_earlier")
   }
 
-  found.last_date = last_date
-  if found.next_date is some(date) and date > last_date { found.stop() }
+  found.set_end(last_date)
 
   for _, edit made in @collections {
     invariant every other: Int {

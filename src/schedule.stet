@@ -19,6 +19,8 @@ pub data Schedule is Row {
   every: Interval,
   day: Day?,  // The day of the month for every payment but the first.
   last_date: Date?,
+  // An end has removed the later months' payments, whatever `day` becomes.
+  last_month: Int? = none,
   amounts: json.AsText<List<Price>>,  // In date order, beginning at `first_date`.
   next_date: Date?,  // The first payment that has no collection yet, if any is left.
   due_at: Moment? = none,  // When that payment gets its collection, unless the mandate is full.
@@ -41,15 +43,20 @@ pub fn Schedule.new(terms: Terms) -> Schedule {
   Terms { amount_cents, first_date, every, last_date } = terms
   amounts: List<Price> = [Price { from_date: first_date, amount_cents }]
   day: Day? = if every is :week | :month_end { none } else { first_date.day }
-  Schedule {
+  var added = Schedule {
     first_date,
     every,
     day,
-    last_date,
+    last_date: none,
     amounts: json.AsText(amounts),
     next_date: first_date,
   }
+
+  if last_date is some(last) { added.set_end(last) }
+  added
 }
+
+fn month_of(date: Date) -> Int { date.year * 12 + date.month }
 
 fn is_month_end(date: Date) -> Bool { date == date.with_day(31) }
 
@@ -57,8 +64,15 @@ fn is_month_end(date: Date) -> Bool { date == date.with_day(31) }
 pub spec fn Schedule.has_payment(self, date: Date) -> Bool {
   months = (date.year - @first_date.year) * 12 + date.month - @first_date.month
   month_size = time.days_in_month(date.year, date.month)
-  is_the_day = date.day == min(@first_date.day, month_size)
-  date >= @first_date and (@last_date is not some(last) or date <= last) and match @every {
+  is_the_day = if months == 0 {
+    date == @first_date
+  } else {
+    @day is some(day) and date.day == min(day, month_size)
+  }
+
+  is_ended = (@last_date is some(last) and date > last)
+    or (@last_month is some(month) and date.year * 12 + date.month > month)
+  date >= @first_date and not is_ended and match @every {
     :week => (date.day_number() - @first_date.day_number()) % 7 == 0
     :month => is_the_day
     :quarter => is_the_day and months % 3 == 0
@@ -88,19 +102,45 @@ pub fn Schedule.date_after(self, date: Date) -> Date? {
     }
   }
 
-  // The day comes from `first_date`, since a short month may have cut `date`'s.
   next = match @every {
     :week => try date.plus_days(7)
-    :month => (try date.plus_months(1)).with_day(@first_date.day)
-    :quarter => (try date.plus_months(3)).with_day(@first_date.day)
-    :year => (try date.plus_months(12)).with_day(@first_date.day)
-    :month_end => (try date.plus_months(1)).with_day(31)
+    :month | :month_end => @same_month_as(try date.plus_months(1))
+    :quarter => @same_month_as(try date.plus_months(3))
+    :year => @same_month_as(try date.plus_months(12))
   }
 
-  if @ends_before(next) { none } else { next }
+  if @leaves_out(next) { none } else { next }
+}
+
+// The date that a payment has in that date's month, unless the schedule is weekly.
+pub fn Schedule.same_month_as(self, date: Date) -> Date {
+  if month_of(date) == month_of(@first_date) { @first_date } else { date.with_day(@day else 31) }
 }
 
 pub fn Schedule.ends_before(self, date: Date) -> Bool { @last_date is some(last) and last < date }
+
+// Whether an end rules out a payment on that date.
+fn Schedule.leaves_out(self, date: Date) -> Bool {
+  @ends_before(date) or (@last_month is some(month) and month < month_of(date))
+}
+
+pub fn Schedule.set_end(edit self, last_date: Date) {
+  @last_date = last_date
+  if @next_date is some(date) and date > last_date { @stop() }
+  if @day is none { return }
+
+  month = month_of(last_date) - if @same_month_as(last_date) > last_date { 1 } else { 0 }
+  @last_month = min(month, @last_month else month)
+}
+
+// Schedules the payments that have no collection yet for another day of their months.
+pub fn Schedule.set_day(edit self, day: Day) {
+  require @day is not none
+
+  @day = day
+  next = @same_month_as(@next_date else return)
+  if @ends_before(next) { @stop() } else { @next_date = next }
+}
 
 // The amount of the last entry in `amounts` that has begun by that date.
 pub spec fn Schedule.price_on(self, date: Date) -> Cents? {

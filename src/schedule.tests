@@ -1,13 +1,15 @@
 import ./samples
 
 // Returns the dates of up to `count` payments, with spaces between them.
-fn payments(every: Interval, first: Str, count: Int, last: Str? = none) -> Text {
-  schedule = Schedule(Terms {
+fn payments(every: Interval, first: Str, count: Int, last: Str? = none, day: Day? = none) -> Text {
+  var schedule = Schedule(Terms {
     amount_cents: 100,
     first_date: samples.date(first),
     every,
     last_date: last.map(text => samples.date(text)),
   })
+
+  if day is some(new_day) { schedule.set_day(new_day) }
 
   var dates: List<Date> = [schedule.first_date]
   while dates.size < count {
@@ -23,6 +25,13 @@ test "payments keep the first one's day of the month, or take the last day of a 
   expect payments(:quarter, "2027-11-30", 3) == "2027-11-30 2028-02-29 2028-05-30"
   expect payments(:year, "2028-02-29", 5)
     == "2028-02-29 2029-02-28 2030-02-28 2031-02-28 2032-02-29"
+}
+
+test "on a new day, the later payments take the last day of a short month, and go back to the day" {
+  expect payments(:month, "2028-01-05", 4, day: 31) == "2028-01-05 2028-02-29 2028-03-31 2028-04-30"
+  expect payments(:month, "2028-01-31", 3, day: 1) == "2028-01-31 2028-02-01 2028-03-01"
+  expect payments(:year, "2027-02-10", 3, day: 30) == "2027-02-10 2028-02-29 2029-02-28"
+  expect payments(:month, "9999-11-01", 3, day: 31) == "9999-11-01 9999-12-31"
 }
 
 test "payments go up to and including the last date" {

@@ -10,7 +10,7 @@ import server/row_ids { Id }
 import server/verbs { Verbs }
 import ./access { Business }
 import ./plan { max_collections }
-import ./schedule { Interval, Price, Terms }
+import ./schedule { Day, Interval, Price, Terms }
 import ./store { Schedules }
 
 pub fn add_routes(edit router: http.Router<Text>) {
@@ -18,6 +18,7 @@ pub fn add_routes(edit router: http.Router<Text>) {
   router.read("GET /schedules", list)
   router.query("GET /schedules/:id", show)
   router.change("PUT /schedules/:id/amount", set_amount)
+  router.change("PUT /schedules/:id/day", set_day)
   router.change("POST /schedules/:id/end", end)
 }
 
@@ -69,6 +70,17 @@ fn set_amount(_: Business, edit tx: Tx, id: Int, price: Price) -> ScheduleView {
   mandate_id = view(edit tx, id).mandate_id
   store.update_schedule(edit tx, mandate_id, id, (plan, calendar, now) => {
     plan.set_price(id, price.amount_cents, price.from_date, calendar, now)
+  })
+
+  view(edit tx, id)
+}
+
+data NewDay is Json { day: Day }
+
+fn set_day(_: Business, edit tx: Tx, id: Int, wanted: NewDay) -> ScheduleView {
+  mandate_id = view(edit tx, id).mandate_id
+  store.update_schedule(edit tx, mandate_id, id, (plan, calendar, now) => {
+    plan.set_day(id, wanted.day, calendar, now)
   })
 
   view(edit tx, id)

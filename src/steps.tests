@@ -166,6 +166,10 @@ pub fn set_price(schedule_id: Int, amount_cents: Int, from_date: Str) -> Reply {
   business().put("/schedules/{schedule_id}/amount", body)
 }
 
+pub fn set_day(schedule_id: Int, day: Int) -> Reply {
+  business().put("/schedules/{schedule_id}/day", json.object().put("day", day).finish())
+}
+
 pub fn end_schedule(schedule_id: Int, last_date: Str) -> Reply {
   business()
     .post("/schedules/{schedule_id}/end", json.object().put("last_date", last_date).finish())
