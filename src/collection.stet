@@ -38,6 +38,7 @@ pub data Collection is Row {
   // The payment that it was made for, unless the business entered it.
   schedule_id: Int? = none,
   scheduled_date: Date? = none,
+  shifted_date: Date? = none,    // Where a change of its schedule's day last moved it.
   has_own_amount: Bool = false,  // The business has changed its amount, so no schedule may.
 }
 

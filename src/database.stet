@@ -153,5 +153,6 @@ pub Migrations is db.Schema {
         where day is not null and last_date is not null
         """,
     ),
+    db.step("add_shifted_date", "alter table collection add column shifted_date date"),
   ]
 }

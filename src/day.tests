@@ -1,10 +1,12 @@
 // Scenes of changing a schedule's day of the month, on the real server.
+import json
 import keys
 import sql
-import server/scenarios
+import server/scenarios { kill, start }
 import ./steps {
-  add_schedule, business, column, debits, end_schedule, nearly_full, next_date, pass_days, payments,
-  post_schedule, set_day, set_price, test_keys, with_old_rows, with_server,
+  add_schedule, bounce, business, cancel, notice_days, set_email, column, debits, end_schedule,
+  nearly_full, next_date, pass_days, payments, post_schedule, set_day, set_price, test_keys,
+  with_old_rows, with_server,
 }
 
 with scenarios
@@ -130,7 +132,111 @@ test "a full mandate's schedule takes a new day, and stays blocked" {
   })
 }
 
+// ## Existing collections
+
+fn move(id: Int, to: Str) -> Int {
+  business().patch("/collections/{id}", json.object().put("requested_date", to).finish()).status()
+}
+
+test "a new day moves the collections after the first, and lasts through a restart" {
+  with_server(() => {
+    id = add_schedule("month", "2027-03-15")
+    expect column("/schedules", "day") == "15"
+    pass_days("2027-03-01", "2027-03-10")
+    first = business().get("/collections/1").body
+    changed = set_day(id, 28)
+    expect changed.int_at("day") == 28 and changed.text_at("next_date") == "2027-05-28"
+    expect business().get("/collections/1").body == first
+    expect payments(id, "requested_date") == "03-15 04-28" and payments(id) == "03-15 04-15"
+
+    kill()
+    start([])
+    pass_days("2027-03-10", "2027-06-30")
+    expect column("/bank/debits", "date") == "03-15 04-28 05-28 06-28"
+    expect List.filled_by(4, i => notice_days(i + 1)).join(" ") == "03-08 04-21 05-21 06-21"
+  })
+}
+
+test "an announced collection gets a new notice, unless its new date has passed" {
+  (day, notices, charged_on) = each(
+    (19, "04-15 04-16", "03-22 04-21 05-19"),
+    (16, "04-15 04-16", "03-22 04-21 05-17"),
+    (5, "04-15", "03-22 04-22 05-05"),
+  )
+  with_server(() => {
+    id = add_schedule("month", "2027-03-22")
+    pass_days("2027-03-01", "2027-04-16")
+    expect notice_days(2) == "04-15" and set_day(id, day).status() == 200
+    pass_days("2027-04-16", "2027-05-20")
+    expect notice_days(2) == notices and column("/bank/debits", "date") == charged_on
+  })
+}
+
+test "a new day leaves what the business has moved, entered or cancelled, and every amount" {
+  with_server(() => {
+    id = add_schedule("month", "2027-03-15")
+    pass_days("2027-03-01", "2027-04-12")
+    expect move(2, "2027-04-20") == 200
+    expect business().patch("/collections/3", `{"amount_cents":7000}`).status() == 200
+    by_hand = `{"amount_cents":10000,"requested_date":"2027-05-15"}`
+    expect business().post("/mandates/1/collections", by_hand).status() == 201
+
+    expect set_day(id, 25).status() == 200
+    expect column("/collections", "requested_date") == "03-15 04-20 05-25 05-15"
+    expect column("/collections", "amount_cents") == "10000 10000 7000 10000"
+    expect set_day(id, 12).status() == 200
+    expect column("/collections", "requested_date") == "03-15 04-20 05-12 05-15"
+    expect cancel(3).status() == 200 and set_day(id, 18).text_at("next_date") == "2027-06-18"
+    expect column("/collections", "requested_date") == "03-15 04-20 05-12 05-15"
+    expect column("/collections?status=cancelled", "id") == "3"
+  })
+}
+
+test "a collection follows the day only from the date that its schedule last gave it" {
+  with_server(() => {
+    id = add_schedule("month", "2027-03-02")
+    other = post_schedule(1, "month", "2027-03-02").int_at("id")
+    expect move(2, "2027-04-20") == 200
+    for day in [20, 25] { expect set_day(id, day).status() == 200 }
+    expect payments(id, "requested_date") == "03-02 04-20"
+
+    expect move(2, "2027-04-02") == 200 and set_day(id, 25).status() == 200
+    expect payments(id, "requested_date") == "03-02 04-02"
+    expect set_day(id, 26).status() == 200 and payments(id, "requested_date") == "03-02 04-26"
+    expect move(2, "2027-04-02") == 200 and set_day(id, 27).status() == 200
+    expect payments(id, "requested_date") == "03-02 04-02"
+    expect payments(other, "requested_date") == "03-02 04-02" and next_date(other) == "2027-05-02"
+  })
+}
+
+test "a held collection moves, and stays held" {
+  with_server(() => {
+    id = add_schedule("month", "2027-03-15")
+    pass_days("2027-03-01", "2027-04-08")
+    expect bounce(2).text_at("status") == "held" and set_day(id, 27).status() == 200
+    expect column("/collections?status=held", "requested_date") == "04-27"
+    expect set_email(1, "ann@example.org").status() == 200
+    pass_days("2027-04-08", "2027-04-27")
+    expect column("/bank/debits", "date") == "03-15 04-27"
+  })
+}
+
+test "a stored collection moves too" {
+  with_old_schedules(() => {
+    expect set_day(1, 18).status() == 200 and payments(1, "requested_date") == "03-18"
+  })
+}
+
 // ## Near an end
+
+test "a collection that a later day moves past the end is still charged" {
+  with_server(() => {
+    id = add_schedule("month", "2027-03-02", "2027-04-02")
+    expect set_day(id, 20).status() == 200
+    pass_days("2027-03-01", "2027-04-20")
+    expect column("/bank/debits", "date") == "03-04 04-20"
+  })
+}
 
 test "an earlier day doesn't bring back a payment that an end has removed" {
   is_ended_later = each(false, true)

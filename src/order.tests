@@ -16,8 +16,8 @@ import ./plan { Debit, Letter }
 import ./samples { march }
 import ./steps {
   end_schedule, add_collection, add_mandate, bounce, business, cancel, go_to, go_to_moment,
-  is_cancel_requested, add_schedule, payments, set_price, mail_error, noticed_collection, reaches,
-  revise, set_email, state, test_keys, test_settings,
+  is_cancel_requested, add_schedule, payments, set_day, set_price, mail_error, noticed_collection,
+  reaches, revise, set_email, state, test_keys, test_settings,
 }
 
 // The day on which each notice first arrived.
@@ -441,5 +441,20 @@ test "an end that races the job stops the debit, or shows that it may have come 
     expect payments(id, "status")
       == if status == "cancelled" { "cancelled cancelled" } else { "submitted cancelled" }
     if status == "submitting" { expect is_cancel_requested(1) }
+  })
+}
+
+test "a new day leaves a collection that the bank has, or may have, as it is" {
+  is_down = each(false, true)
+  with_server(() => {
+    id = add_schedule("month", "2027-03-15")
+    steps.pass_days("2027-03-01", "2027-04-14")
+    Bank.is_down = is_down
+    steps.pass_days("2027-04-15", "2027-04-15")
+    expect set_day(id, 28).status() == 200
+    expect payments(id, "requested_date") == "03-15 04-15 05-28"
+    Bank.is_down = false
+    expect becomes_true(2m, () => payments(id, "status") == "submitted submitted awaiting_notice")
+    expect Bank.taken.keys() == [1, 2]
   })
 }

@@ -455,7 +455,7 @@ pub fn Plan.set_price(
   }
 }
 
-// Puts a schedule's payments on another day of the month.
+// Puts a schedule's payments on another day of the month, and moves their collections there.
 pub fn Plan.set_day(edit self, id: Int, day: Day, calendar: Calendar, now: Moment) {
   @refuse_if_cancelled()
   edit found = @schedules.get(id) else fail error.not_found()
@@ -465,6 +465,20 @@ pub fn Plan.set_day(edit self, id: Int, day: Day, calendar: Calendar, now: Momen
 
   if found.day == day { return }
   found.set_day(day)
+
+  for made_id, edit made in @collections {
+    if made.schedule_id == id
+        and made.scheduled_date is some(scheduled)
+        and made.status.is_open
+        and made.requested_date == (made.shifted_date else scheduled) {
+      date = found.same_month_as(scheduled)
+      if date == made.requested_date or date < time.date(now) { continue }
+      made.requested_date = date
+      made.shifted_date = date
+      reschedule_open(edit made, made_id, @notices, @mandate, calendar, now)
+    }
+  }
+
   @make_collections(id, calendar, now)
 }
 
