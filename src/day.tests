@@ -263,6 +263,35 @@ test "a payment that a later day puts after the end gets no collection" {
   })
 }
 
+test "that payment comes back, once, if the day changes again" {
+  with_server(() => {
+    id = add_schedule("quarter", "2027-03-15", "2027-06-15")
+    expect set_day(id, 25).json_at("next_date") == "null"
+    expect set_day(id, 15).text_at("next_date") == "2027-06-15"
+    expect set_day(id, 25).json_at("next_date") == "null"
+    pass_days("2027-03-01", "2027-06-01")
+    expect set_day(id, 10).json_at("next_date") == "null" and payments(id) == "03-15 06-10"
+    for day in [25, 14] { expect set_day(id, day).json_at("next_date") == "null" }
+    pass_days("2027-06-01", "2027-06-30")
+    expect column("/bank/debits", "date") == "03-15 06-14"
+  })
+}
+
+test "it doesn't come back after another end, or for a date that has passed" {
+  with_server(() => {
+    (ended, passed) = (
+      add_schedule("quarter", "2027-03-15", "2027-06-15"),
+      add_schedule("quarter", "2027-03-15", "2027-06-15"),
+    )
+    for id in [ended, passed] { expect set_day(id, 25).json_at("next_date") == "null" }
+    expect end_schedule(ended, "2027-06-15").status() == 200
+    expect set_day(ended, 10).json_at("next_date") == "null"
+    pass_days("2027-06-11", "2027-06-11")
+    expect set_day(passed, 10).json_at("next_date") == "null"
+    expect column("/collections", "scheduled_date") == "03-15 03-15"
+  })
+}
+
 test "a stored schedule keeps the months that its end left it" {
   with_old_schedules(() => {
     for id in [1, 2, 6] { expect set_day(id, 5).status() == 200 }

@@ -455,6 +455,15 @@ pub fn Plan.set_price(
   }
 }
 
+// Whether a schedule has made a collection for that date's month, or a later one.
+fn has_reached(collections: Map<Int, Collection>, schedule_id: Int, date: Date) -> Bool {
+  collections.any((_, made) => {
+    made.schedule_id == schedule_id
+      and made.scheduled_date is some(scheduled)
+      and scheduled >= date.with_day(1)
+  })
+}
+
 // Puts a schedule's payments on another day of the month, and moves their collections there.
 pub fn Plan.set_day(edit self, id: Int, day: Day, calendar: Calendar, now: Moment) {
   @refuse_if_cancelled()
@@ -465,6 +474,14 @@ pub fn Plan.set_day(edit self, id: Int, day: Day, calendar: Calendar, now: Momen
 
   if found.day == day { return }
   found.set_day(day)
+
+  // The old day may have put the last payment after the end.
+  if found.next_date is none
+      and found.payment_at_end() is some(date)
+      and date >= time.date(now)
+      and not has_reached(@collections, id, date) {
+    found.next_date = date
+  }
 
   for made_id, edit made in @collections {
     if made.schedule_id == id

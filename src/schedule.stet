@@ -142,6 +142,21 @@ pub fn Schedule.set_day(edit self, day: Day) {
   if @ends_before(next) { @stop() } else { @next_date = next }
 }
 
+// Returns the payment in the month of the end, if there is one.
+pub fn Schedule.payment_at_end(self) -> Date? {
+  require @day is not none
+
+  date = @same_month_as(try @last_date)
+  months_apart = match @every {
+    :quarter => 3
+    :year => 12
+    else => 1
+  }
+
+  is_in_step = (month_of(date) - month_of(@first_date)) % months_apart == 0
+  if date >= @first_date and is_in_step and not @leaves_out(date) { date } else { none }
+}
+
 // The amount of the last entry in `amounts` that has begun by that date.
 pub spec fn Schedule.price_on(self, date: Date) -> Cents? {
   @amounts.value.filter(price => price.from_date <= date).last()?.amount_cents
