@@ -7,7 +7,7 @@ import ./collection { Collection }
 import ./mandate { Cents, Mandate }
 import ./plan { Debit, Plan }
 import ./samples { march }
-import ./schedule { Schedule, Terms }
+import ./schedule { Day, Schedule, Terms }
 
 type Days = Int where 0 <= it <= 12
 type Period = Int where 1 <= it <= 4
@@ -29,6 +29,7 @@ type Step =
   | move(Days)
   | cancel(whole_mandate: Bool)
   | set_price(Amount)
+  | set_day(Days)
   | end_schedule(is_before_it: Bool)
   | bounce(is_latest: Bool)
   | set_email(is_new: Bool)
@@ -49,6 +50,9 @@ data World {
   wanted_cents: Int,
   wanted_date: Date,
   scheduled_date: Date?,
+  payment_date: Date,  // In March, on the schedule's day as it began.
+  day: Int,
+  given_date: Date,  // By the schedule.
   has_own_amount: Bool = false,
   now: Moment = march(1).start_of_day() + 9h,
   holidays: List<Date> = [],
@@ -64,7 +68,7 @@ data World {
 const id = 1
 const schedule_id = 7
 
-// The mandate has a schedule of one payment, which this collection may be for.
+// The mandate has a schedule whose last payment is in March, which this collection may be for.
 fn World.new(period: Period, ahead: Days, is_scheduled: Bool) -> World {
   mandate = Mandate {
     payer_name: "Ann",
@@ -75,14 +79,14 @@ fn World.new(period: Period, ahead: Days, is_scheduled: Bool) -> World {
   }
 
   (wanted_cents, wanted_date) = (Amount.usual.cents, march(1 + ahead))
-  var once = Schedule(Terms {
+  var monthly = Schedule(Terms {
     amount_cents: wanted_cents,
-    first_date: wanted_date,
-    every: :week,
+    first_date: wanted_date.plus_months(-1) else panic("it's in 2027"),
+    every: :month,
     last_date: wanted_date,
   })
 
-  once.stop()
+  monthly.stop()
   scheduled_date = if is_scheduled { some(wanted_date) } else { none }
   var only = Collection {
     amount_cents: wanted_cents,
@@ -96,13 +100,16 @@ fn World.new(period: Period, ahead: Days, is_scheduled: Bool) -> World {
   World {
     plan: Plan {
       mandate,
-      schedules: Map.of_pairs([(schedule_id, once)]),
+      schedules: Map.of_pairs([(schedule_id, monthly)]),
       collections: Map.of_pairs([(id, only)]),
     },
     period,
     wanted_cents,
     wanted_date,
     scheduled_date,
+    payment_date: wanted_date,
+    day: wanted_date.day,
+    given_date: wanted_date,
   }
 }
 
@@ -234,12 +241,28 @@ fn World.set_price(edit self, amount_cents: Cents) {
   }
 }
 
-fn World.end_schedule(edit self, is_before_it: Bool) {
-  last_date = if is_before_it {
-    time.date(march(1).start_of_day() - 24h)
-  } else {
-    @plan.schedules[schedule_id].first_date
+fn World.set_day(edit self, day: Day) {
+  is_too_late = @stored().status is :submitting | :submitted | :cancelled
+  @plan.set_day(schedule_id, day, @calendar(), @now) catch _ {
+    expect @is_cancelled
+    return
   }
+
+  if @scheduled_date is not none
+      and day != @day
+      and march(day) >= @today()
+      and @wanted_date == @given_date
+      and not is_too_late {
+    expect @charged_on is none
+    @wanted_date = march(day)
+    @given_date = march(day)
+  }
+
+  @day = day
+}
+
+fn World.end_schedule(edit self, is_before_it: Bool) {
+  last_date = if is_before_it { time.date(march(1).start_of_day() - 24h) } else { @payment_date }
 
   @plan.end_schedule(schedule_id, last_date) catch _ { expect not is_before_it }
   if is_before_it and @scheduled_date is not none { @is_cancelled = true }
@@ -263,6 +286,7 @@ fn World.step(edit self, step: Step) {
     :move(days) => @revise(none, @in_days(days))
     :cancel(whole_mandate) => @cancel(whole_mandate)
     :set_price(amount) => @set_price(amount.cents)
+    :set_day(days) => @set_day(@in_days(days).day)
     :end_schedule(is_before_it) => @end_schedule(is_before_it)
     :bounce(is_latest) => @bounce(is_latest)
     :set_email(is_new) => @set_email(is_new)
@@ -322,6 +346,7 @@ const next_steps: List<Step> = [
   :cancel(false),
   :cancel(true),
   :set_price(:too_little),
+  :set_day(1),
   :end_schedule(true),
   :bounce(true),
   :set_email(false),

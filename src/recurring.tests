@@ -5,7 +5,7 @@ import ./calendar { Calendar }
 import ./mandate { Cents, Mandate }
 import ./plan { Plan }
 import ./samples { march }
-import ./schedule { Interval, Terms }
+import ./schedule { Day, Interval, Terms }
 
 type Days = Int where 0 <= it <= 70
 type Offset = Int where -10 <= it <= 120  // Days from today.
@@ -18,6 +18,7 @@ type Step =
   | run_job
   | add_holiday(Days)
   | set_price(Euros, Offset)
+  | set_day(Day)
   | end(Offset)
   | revise(Place, Euros)
   | move(Place, Days)
@@ -25,8 +26,11 @@ type Step =
 
 data Payment {
   date: Date,
+  given_date: Date,  // By the schedule.
+  requested_date: Date,
   amount_cents: Int = 100,
   is_made: Bool = false,
+  is_left_out: Bool = false,  // A change of day has put it after the end.
   is_revised: Bool = false,
   is_cancelled: Bool = false,
 }
@@ -34,7 +38,10 @@ data Payment {
 data World {
   plan: Plan,
   payments: List<Payment>,
+  first_date: Date,
   last_date: Date,
+  day: Int?,
+  prices: List<(Date, Int)> = [],  // Every change, in the order that they were made.
   now: Moment = march(1).start_of_day() + 9h,
   holidays: List<Date> = [],
 }
@@ -68,8 +75,11 @@ fn World.new(every: Interval, ahead: Days, period: Period) -> World {
     tolerance_percent: 2.5,
   }
 
-  payments = dates.filter(date => date <= last_date).map(date => Payment { date })
-  var world = World { plan: Plan { mandate }, payments, last_date }
+  payments = dates
+    .filter(date => date <= last_date)
+    .map(date => Payment { date, given_date: date, requested_date: date })
+  day: Int? = if every is :month | :quarter | :year { first.day } else { none }
+  var world = World { plan: Plan { mandate }, payments, first_date: first, last_date, day }
   terms = Terms { amount_cents: 100, first_date: first, every, last_date }
   world.plan.add_schedule(id, terms, Calendar([]), world.now)
   world.expect_collections()
@@ -86,13 +96,43 @@ fn World.expect_collections(edit self) {
       while not @is_business_day(day) { day = days_after(day, -1) }
     }
 
-    if day <= @in_days(30) { @payments[at].is_made = true }
+    if day <= @in_days(30) and not @payments[at].is_left_out { @payments[at].is_made = true }
   }
 }
 
 fn World.collection_at(self, place: Int) -> Int? {
   if not (try @payments.get(place)).is_made or @payments[place].is_cancelled { return none }
   @plan.collections.keys().get(place)
+}
+
+fn World.next_date(self) -> Date? {
+  @payments.first_where(payment => not payment.is_made and not payment.is_left_out)?.date
+}
+
+fn World.set_day(edit self, day: Day) {
+  (today, is_over) = (@in_days(0), @next_date() is none)
+  @day = day
+  for edit payment in @payments {
+    if payment.date == @first_date { continue }
+    date = Date.of(payment.date.year, payment.date.month, day)
+      else days_after(days_after(payment.date.with_day(1), 31).with_day(1), -1)
+    if not payment.is_made {
+      payment = Payment {
+        date,
+        given_date: date,
+        requested_date: date,
+        amount_cents: @prices.last_where(price => price.0 <= date)?.1 else 100,
+        is_left_out: date > @last_date or (is_over and date < today),
+      }
+    } else if not payment.is_cancelled
+        and date >= today
+        and payment.requested_date == payment.given_date {
+      payment.given_date = date
+      payment.requested_date = date
+    }
+  }
+
+  @expect_collections()
 }
 
 fn World.step(edit self, step: Step) {
@@ -117,11 +157,21 @@ fn World.step(edit self, step: Step) {
       }
 
       @plan.set_price(id, euros * 100, from, @calendar(), @now)
+      @prices.push((from, euros * 100))
       for edit payment in @payments {
         if payment.date >= from and not payment.is_revised and not payment.is_cancelled {
           payment.amount_cents = euros * 100
         }
       }
+    }
+    :set_day(day) => {
+      if @day is none {
+        expect @plan.set_day(id, day, @calendar(), @now) fails _
+        return
+      }
+
+      @plan.set_day(id, day, @calendar(), @now)
+      if @day != day { @set_day(day) }
     }
     :end(offset) => {
       last = @in_days(offset)
@@ -157,6 +207,7 @@ fn World.step(edit self, step: Step) {
         @calendar(),
         @now,
       )
+      @payments[place].requested_date = @in_days(days)
     }
     :cancel(place) => {
       @plan.cancel_collection(@collection_at(place) else return)
@@ -172,8 +223,9 @@ fn World.compare(self) {
     == @payments
       .filter(payment => payment.is_made)
       .map(payment => (some(payment.date), payment.amount_cents, payment.is_cancelled))
-  expect @plan.schedules[id].next_date
-    == @payments.first_where(payment => not payment.is_made)?.date
+  expect @plan.collections.map((_, made) => made.requested_date)
+    == @payments.filter(payment => payment.is_made).map(payment => payment.requested_date)
+  expect @plan.schedules[id].next_date == @next_date()
 }
 
 test "whatever happens, each payment gets one collection, on time and at its price" (
@@ -188,4 +240,33 @@ test "whatever happens, each payment gets one collection, on time and at its pri
     world.step(step)
     world.compare()
   }
+}
+
+// Generated steps seldom change the day more than once around an end. The payments are on the 15th,
+// and at first the two ends are May 10 and May 20.
+const steps_near_an_end: List<Step> = [
+  :set_day(5),
+  :set_day(15),
+  :set_day(31),
+  :end(70),
+  :end(80),
+  :set_price(2, 72),
+  :move(1, 45),
+  :cancel(1),
+  :stay_stopped(35),
+  :run_job,
+]
+
+fn World.try_every_order(self, count: Int) {
+  @compare()
+  for step in if count > 0 { steps_near_an_end } else { [] } {
+    var world = copy self
+    world.step(step)
+    world.try_every_order(count - 1)
+  }
+}
+
+test "so it does through any five changes of its day, its end and its price" {
+  set_time_limit(2m)
+  World(:month, 14, 3).try_every_order(5)
 }

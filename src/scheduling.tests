@@ -7,8 +7,8 @@ import server/test_db
 import ./samples { date, march }
 import ./steps {
   end_schedule, set_price, add_collection, add_schedule, business, column, debits, go_to,
-  go_to_moment, nearly_full, next_date, notice_days, pass_days, payments, post_schedule, test_keys,
-  with_server,
+  go_to_moment, nearly_full, next_date, notice_days, pass_days, payments, post_schedule, set_day,
+  test_keys, with_server,
 }
 
 with scenarios
@@ -130,5 +130,39 @@ test "a new price and an end that race the job reach the collections that it mak
     expect statuses == (200, 200) and next_date(id) == "null"
     expect column(waiting, "scheduled_date") == "06-01 06-08"
     expect column(waiting, "amount_cents") == "10000 12000"
+  })
+}
+
+test "two changes of day that race the job leave one collection a month, on the day that won" {
+  set_time_limit(5m)
+  with_server(() => {
+    id = add_schedule("month", "2027-03-15")
+    go_to_moment(date("2027-04-12").start_of_day() + 9h)
+    statuses = simulate(only: [], () => {
+      wait(100ms * Sim.below(6))
+      tasks.all(() => set_day(id, 18).status(), () => set_day(id, 14).status())
+    })
+
+    wait(2s)
+    day = column("/schedules", "day")
+    expect statuses == (200, 200) and day is "14" | "18" and next_date(id) == "2027-06-{day}"
+    expect payments(id, "requested_date") == "03-15 04-{day} 05-{day}"
+  })
+}
+
+test "whatever fails during a change of day, it's saved whole or not at all" {
+  set_time_limit(5m)
+  with_server(() => {
+    id = add_schedule("month", "2027-04-24")
+    pass_days("2027-04-20", "2027-04-20")
+    expect becomes_true(1m, () => payments(id, "status") == "noticed awaiting_notice")
+    reply = simulate(() => set_day(id, 1))
+
+    expect becomes_true(1h, () => business().get("/schedules").end is :status(200))
+    if reply.end is :status(200) or column("/schedules", "day") == "1" {
+      expect payments(id, "requested_date") == "04-24 05-01" and next_date(id) == "2027-06-01"
+    } else {
+      expect payments(id, "requested_date") == "04-24 05-24" and next_date(id) == "2027-06-24"
+    }
   })
 }

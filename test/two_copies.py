@@ -55,6 +55,15 @@ def add_collection(copy, mandate, date, expected=201):
     return call(copy, "POST", f"/mandates/{mandate}/collections", body, expected)
 
 
+def add_monthly(mandate, first):
+    terms = {"amount_cents": 100, "first_date": str(first), "every": "month"}
+    return call(0, "POST", f"/mandates/{mandate}/schedules", terms, 201)["id"]
+
+
+def set_day(schedule, day):
+    return call(day, "PUT", f"/schedules/{schedule}/day", {"day": day})
+
+
 def with_status(status):
     return call(0, "GET", f"/collections?status={status}")["items"]
 
@@ -90,9 +99,11 @@ def revisions_race_the_mailing_job(pool):
 
 def a_full_mandate_still_works(pool):
     mandate = add_mandate()
+    schedule = add_monthly(mandate, "9000-01-01")
     ids = list(pool.map(lambda i: add_collection(i, mandate, "9999-12-31")["id"],
                         range(MAX_COLLECTIONS)))
     add_collection(0, mandate, "9999-12-31", expected=409)
+    assert set_day(schedule, 31)["is_blocked"]
 
     path = f"/collections/{ids[-1]}"
     call(1, "PATCH", path, {"requested_date": str(TODAY + datetime.timedelta(days=7))})
@@ -138,6 +149,24 @@ def schedules_fill_a_mandate(pool):
     assert "40P01" not in read_logs(), "a route and a job deadlocked"
 
 
+def days_change_on_both_copies(pool):
+    """With a year's notice, each monthly schedule begins with some 18 collections."""
+    mandate = add_mandate()
+    first = str(TODAY + datetime.timedelta(days=1))
+    ids = [add_monthly(mandate, first) for _ in range(3)]
+
+    # Each schedule's three changes race each other, and the job that's mailing the notices.
+    list(pool.map(lambda change: set_day(*change), [(id, day) for id in ids for day in (2, 15, 26)]))
+    for id in ids:
+        day = call(id, "GET", f"/schedules/{id}")["day"]
+        made = call(id, "GET", f"/collections?schedule_id={id}")["items"]
+        months = [int(item["scheduled_date"][:4]) * 12 + int(item["scheduled_date"][5:7]) for item in made]
+        assert months == list(range(months[0], months[0] + len(made))), made
+        assert made[0]["requested_date"] == first, made
+        assert all(item["requested_date"] == f"{item['scheduled_date'][:8]}{day:02}" for item in made[1:]), made
+    assert "40P01" not in read_logs(), "a route and a job deadlocked"
+
+
 def start(port):
     settings = {"PORT": str(port), "API_TOKEN": TOKEN, "SMTP": "log",
                 "CREDITOR_NAME": "Acme Water", "MAIL_FROM": "billing@acme.example"}
@@ -153,6 +182,7 @@ try:
         each_notice_is_mailed_once(pool)
         revisions_race_the_mailing_job(pool)
         a_full_mandate_still_works(pool)
+        days_change_on_both_copies(pool)
         schedules_fill_a_mandate(pool)
 finally:
     for server in servers:
