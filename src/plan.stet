@@ -175,6 +175,7 @@ pub fn Plan.revise_collection(
       and revised.amount_cents == (amount_cents else was.amount_cents)
       and revised.requested_date == (date else was.requested_date)
       and revised.has_own_amount == (was.has_own_amount or revised.amount_cents != was.amount_cents)
+      and revised.shifted_date == was.shifted_date
   }
 
   claim every other: Int {
@@ -325,6 +326,7 @@ spec fn has_made(
           and made.notice_id is none
           and not made.cancel_requested
           and not made.has_own_amount
+          and made.shifted_date is none
       }
     })
     and (every key: Int, other: Int {
@@ -464,8 +466,176 @@ fn has_reached(collections: Map<Int, Collection>, schedule_id: Int, date: Date) 
   })
 }
 
+// The date that a collection is moved to when a schedule gets a new day, unless it stays put.
+spec fn shift_of(was: Collection, id: Int, recurring: Schedule, now: Moment) -> Date? {
+  (scheduled, first) = (try was.scheduled_date, recurring.first_date)
+  is_first = scheduled.year == first.year and scheduled.month == first.month
+  date = if is_first { first } else { scheduled.with_day(try recurring.day) }
+  stays = was.schedule_id != id
+    or was.status is :submitting | :submitted | :cancelled
+    or date < time.date(now)
+    or was.requested_date != (was.shifted_date else scheduled)
+  if stays or date == was.requested_date { none } else { date }
+}
+
+// Whether a collection has been moved to that date, and is still open with a job to come, unless
+// it's held. Moving it doesn't end a run of failures to mail it.
+spec fn is_shifted(
+  was: Collection,
+  kept: Collection,
+  date: Date,
+  notices: Map<Int, Notice>,
+) -> Bool {
+  moved = Collection {
+    ..was,
+    requested_date: date,
+    shifted_date: date,
+    date: kept.date,
+    status: kept.status,
+    due_at: kept.due_at,
+    mail_failing_since: kept.mail_failing_since,
+    mail_error: kept.mail_error,
+  }
+
+  is_unconfirmed =
+    was.notice_id is some(notice_id) and notices.get(notice_id)?.delivery == :unconfirmed
+  kept == moved
+    and kept.status.is_open
+    and (kept.status == :held or kept.due_at is not none)
+    and (kept.status == :awaiting_notice
+      or (kept.mail_failing_since is none and kept.mail_error is none))
+    and (not is_unconfirmed or kept.mail_failing_since == was.mail_failing_since)
+}
+
+// Whether `kept` is what should become of a collection when a schedule gets a new day.
+spec fn Plan.follows_day(
+  self,
+  found: Collection?,
+  kept: Collection?,
+  id: Int,
+  now: Moment,
+) -> Bool {
+  if found is some(was)
+      and @schedules.get(id) is some(recurring)
+      and shift_of(was, id, recurring, now) is some(date) {
+    kept is some(moved) and is_shifted(was, moved, date, @notices)
+  } else {
+    kept == found
+  }
+}
+
+fn shift(
+  edit made: Collection,
+  id: Int,
+  date: Date,
+  notices: Map<Int, Notice>,
+  mandate: Mandate,
+  calendar: Calendar,
+  now: Moment,
+) {
+  claim is_shifted(old made, made, date, notices)
+
+  made.requested_date = date
+  made.shifted_date = date
+  reschedule_open(edit made, id, notices, mandate, calendar, now)
+}
+
+// Moves a schedule's collections to the day that it now has.
+fn Plan.shift_collections(edit self, id: Int, calendar: Calendar, now: Moment) {
+  require @schedules.get(id)?.day is not none
+  claim @collections.size == (old self).collections.size
+  claim every other: Int {
+    @follows_day((old self).collections.get(other), @collections.get(other), id, now)
+  }
+
+  recurring = @schedules[id]
+  for made_id, edit made in @collections {
+    invariant every other: Int {
+      if _rest.has(other) {
+        @collections.get(other) == (old self).collections.get(other)
+      } else {
+        @follows_day((old self).collections.get(other), @collections.get(other), id, now)
+      }
+    }
+
+    if made.schedule_id == id
+        and made.scheduled_date is some(scheduled)
+        and made.status.is_open
+        and made.requested_date == (made.shifted_date else scheduled) {
+      date = recurring.same_month_as(scheduled)
+      if date == made.requested_date or date < time.date(now) { continue }
+      shift(edit made, made_id, date, @notices, @mandate, calendar, now)
+    }
+  }
+}
+
 // Puts a schedule's payments on another day of the month, and moves their collections there.
 pub fn Plan.set_day(edit self, id: Int, day: Day, calendar: Calendar, now: Moment) {
+  claim succeeds
+    == (not @mandate.is_cancelled
+      and (old self).schedules.get(id) is some(was)
+      and was.every is not :week | :month_end)
+
+  claim if (old self).schedules.get(id)?.day == day { self == old self }
+  claim if succeeds and (old self).schedules.get(id) is some(was) {
+    @schedules.get(id) is some(left)
+      and left == Schedule { ..was, day, next_date: left.next_date, due_at: left.due_at }
+  }
+
+  // It moves just the collections that follow the schedule.
+  claim every other: Int {
+    if succeeds and (old self).schedules.get(id)?.day != day and (old self).collections.has(other) {
+      @follows_day((old self).collections.get(other), @collections.get(other), id, now)
+    }
+  }
+
+  // No amount changes, and nothing changes that the business has entered or put elsewhere, or that
+  // belongs to another schedule.
+  claim every other: Int {
+    if (old self).collections.get(other) is some(was) {
+      @collections.get(other) is some(kept)
+        and kept.amount_cents == was.amount_cents
+        and (kept == was
+          or (was.schedule_id == id
+            and was.requested_date == (was.shifted_date else was.scheduled_date)))
+    }
+  }
+
+  claim every other: Int {
+    if other != id { @schedules.get(other) == (old self).schedules.get(other) }
+  }
+
+  // No payment is passed over.
+  claim every date: Date {
+    if succeeds
+        and (old self).schedules.get(id) is some(was)
+        and was.is_on_track()
+        and not was.has_passed(date)
+        and @schedules.get(id) is some(left)
+        and left.has_payment(date)
+        and left.has_passed(date) {
+      any other: Int { @is_for_payment(other, id, date) }
+    }
+  }
+
+  // A new collection has the price for its date, and the next one's time is still to come.
+  claim every other: Int {
+    if not (old self).collections.has(other) and @collections.get(other) is some(made) {
+      made.schedule_id == id
+        and made.scheduled_date == made.requested_date
+        and @schedules.get(id) is some(left)
+        and left.price_on(made.requested_date) == made.amount_cents
+    }
+  }
+
+  claim if succeeds
+      and (old self).schedules.get(id)?.day != day
+      and @schedules.get(id) is some(left)
+      and left.next_date is some(next)
+      and @collections.size < 2_000 {
+    left.due_at is some(due_at) and due_at > now and due_at == appears_at(next, @mandate, calendar)
+  }
+
   @refuse_if_cancelled()
   edit found = @schedules.get(id) else fail error.not_found()
   if found.day is none {
@@ -483,19 +653,9 @@ pub fn Plan.set_day(edit self, id: Int, day: Day, calendar: Calendar, now: Momen
     found.next_date = date
   }
 
-  for made_id, edit made in @collections {
-    if made.schedule_id == id
-        and made.scheduled_date is some(scheduled)
-        and made.status.is_open
-        and made.requested_date == (made.shifted_date else scheduled) {
-      date = found.same_month_as(scheduled)
-      if date == made.requested_date or date < time.date(now) { continue }
-      made.requested_date = date
-      made.shifted_date = date
-      reschedule_open(edit made, made_id, @notices, @mandate, calendar, now)
-    }
-  }
-
+  prove if (old self).has_sound_schedules() { @has_sound_schedules() }
+  @shift_collections(id, calendar, now)
+  prove if (old self).has_sound_schedules() { @has_sound_schedules() }
   @make_collections(id, calendar, now)
 }
 
@@ -524,6 +684,10 @@ pub fn Plan.end_schedule(edit self, id: Int, last_date: Date) {
       and (was.last_date is not some(last) or last_date <= last))
 
   claim if succeeds { @schedules.get(id)?.last_date == last_date }
+  claim if succeeds and (old self).schedules.get(id) is some(was) {
+    @schedules.get(id) is some(ended) and ended.is_cut_from(was, last_date)
+  }
+
   claim every other: Int {
     if succeeds {
       @collections.get(other) == after_end((old self).collections.get(other), id, last_date)

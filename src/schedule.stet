@@ -40,6 +40,11 @@ pub fn Schedule.new(terms: Terms) -> Schedule {
     if date >= terms.first_date { result.price_on(date) == terms.amount_cents }
   }
 
+  claim result.day is not some(day) or day == terms.first_date.day
+  claim if terms.last_date is some(last) {
+    result.is_cut_from(Schedule { ..result, last_date: none, last_month: none }, last)
+  }
+
   Terms { amount_cents, first_date, every, last_date } = terms
   amounts: List<Price> = [Price { from_date: first_date, amount_cents }]
   day: Day? = if every is :week | :month_end { none } else { first_date.day }
@@ -70,8 +75,7 @@ pub spec fn Schedule.has_payment(self, date: Date) -> Bool {
     @day is some(day) and date.day == min(day, month_size)
   }
 
-  is_ended = (@last_date is some(last) and date > last)
-    or (@last_month is some(month) and date.year * 12 + date.month > month)
+  is_ended = (@last_date is some(last) and date > last) or @has_closed(date)
   date >= @first_date and not is_ended and match @every {
     :week => (date.day_number() - @first_date.day_number()) % 7 == 0
     :month => is_the_day
@@ -81,13 +85,32 @@ pub spec fn Schedule.has_payment(self, date: Date) -> Bool {
   }
 }
 
+// Whether that date's month has no payment, whatever the day becomes.
+pub spec fn Schedule.has_closed(self, date: Date) -> Bool {
+  @last_month is some(month) and date.year * 12 + date.month > month
+}
+
+// Whether it has kept the payments of `was` up to that end, and has lost the later ones for good.
+pub spec fn Schedule.is_cut_from(self, was: Schedule, last_date: Date) -> Bool {
+  every date: Date {
+    if was.has_payment(date) {
+      if date <= last_date { @has_payment(date) } else { @day is none or @has_closed(date) }
+    }
+  }
+}
+
+// Whether two dates are for the same payment, which a change of day moves within its month.
+pub spec fn Schedule.is_same_payment(self, one: Date, other: Date) -> Bool {
+  one == other or (@day is not none and one.year == other.year and one.month == other.month)
+}
+
 pub spec fn Schedule.is_on_track(self) -> Bool {
   @next_date is not some(next) or @has_payment(next)
 }
 
 // Whether the payment on that date has had its turn, so that it will never get another collection.
 pub spec fn Schedule.has_passed(self, date: Date) -> Bool {
-  @next_date is not some(next) or date < next
+  @next_date is not some(next) or (date < next and not @is_same_payment(date, next))
 }
 
 // Returns the date of the payment that follows the one on `date`, or none if that's the last.
@@ -136,6 +159,14 @@ pub fn Schedule.set_end(edit self, last_date: Date) {
 // Schedules the payments that have no collection yet for another day of their months.
 pub fn Schedule.set_day(edit self, day: Day) {
   require @day is not none
+  claim if (old self).is_on_track() { @is_on_track() }
+
+  // The same payments are still to come, apart from one that's now after the end.
+  claim every date: Date {
+    if (old self).is_on_track() and @has_payment(date) {
+      @has_passed(date) == (old self).has_passed(date)
+    }
+  }
 
   @day = day
   next = @same_month_as(@next_date else return)
@@ -145,6 +176,7 @@ pub fn Schedule.set_day(edit self, day: Day) {
 // Returns the payment in the month of the end, if there is one.
 pub fn Schedule.payment_at_end(self) -> Date? {
   require @day is not none
+  claim if result is some(date) { @has_payment(date) }
 
   date = @same_month_as(try @last_date)
   months_apart = match @every {

@@ -249,7 +249,7 @@ fn keep_rules<T: Owned>(
     }
   }
 
-  // A schedule keeps its dates, except that its end can be brought forward.
+  // A schedule keeps its dates, except that its day can change and its end can be brought forward.
   claim every id: Int {
     if succeeds and (old plan).schedules.get(id) is some(was) {
       plan.schedules.get(id) is some(kept)
@@ -259,19 +259,41 @@ fn keep_rules<T: Owned>(
     }
   }
 
-  // Nothing that's scheduled after an end can be charged. The next two claims rest on this too, and
-  // it's true of a plan that has no schedules.
+  // A month whose payment an end has removed never gets one back.
+  claim every id: Int, date: Date {
+    if succeeds and (old plan).schedules.get(id) is some(was) and was.has_closed(date) {
+      plan.schedules.get(id) is some(kept) and kept.has_closed(date)
+    }
+  }
+
+  // Nothing that's scheduled after an end can be charged. The next three claims rest on this too,
+  // and it's true of a plan that has no schedules.
   claim if succeeds and (old plan).has_sound_schedules() { plan.has_sound_schedules() }
 
-  // No payment gets a second collection.
-  claim every id: Int, other: Int {
+  // A schedule only makes collections for its payments.
+  claim every id: Int {
+    if succeeds
+        and (old plan).has_sound_schedules()
+        and not (old plan).collections.has(id)
+        and plan.collections.get(id) is some(made)
+        and made.schedule_id is some(schedule_id) {
+      plan.schedules.get(schedule_id) is some(recurring)
+        and made.scheduled_date is some(date)
+        and recurring.has_payment(date)
+    }
+  }
+
+  // No payment gets a second collection, even on another day of its month.
+  claim every id: Int, other: Int, other_date: Date {
     if succeeds
         and (old plan).has_sound_schedules()
         and not (old plan).collections.has(id)
         and plan.collections.get(id) is some(made)
         and made.schedule_id is some(schedule_id)
         and made.scheduled_date is some(date)
-        and plan.is_for_payment(other, schedule_id, date) {
+        and plan.is_for_payment(other, schedule_id, other_date)
+        and plan.schedules.get(schedule_id) is some(recurring)
+        and recurring.is_same_payment(date, other_date) {
       other == id
     }
   }
