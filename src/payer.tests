@@ -131,8 +131,12 @@ fn World.is_in_time(self, mail: Mail, day: Date, holidays: [Date]) -> Bool {
   is_business_day(day, holidays) and passed >= @period
 }
 
-fn World.is_earliest(self, mail: Mail, holidays: [Date]) -> Bool {
-  @wanted_date.through(mail.date).first_where(day => @is_in_time(mail, day, holidays)) == mail.date
+// A holiday that has been taken off the list since the mail was written still explains its date.
+fn World.is_earliest(self, mail: Mail) -> Bool {
+  holidays = mail.holidays + @holidays
+  @wanted_date <= mail.date
+    and not @wanted_date.through(mail.date)
+      .any(day => day < mail.date and @is_in_time(mail, day, holidays))
 }
 
 fn World.judge(self, debit: Debit) {
@@ -140,7 +144,7 @@ fn World.judge(self, debit: Debit) {
   expect not @is_cancelled and not @bounced.has(latest.notice_id)
   expect debit.date == @today() and debit.date == latest.date
   expect @is_in_time(latest, debit.date, @holidays)
-  expect @is_earliest(latest, @holidays) or @is_earliest(latest, latest.holidays + @holidays)
+  expect @is_earliest(latest)
   expect debit.amount_cents == @wanted_cents
   expect (debit.amount_cents - latest.amount_cents).abs() <= latest.amount_cents * 25 / 1_000
 
@@ -379,4 +383,18 @@ test "so they are after any three steps, once they've been told or their debit i
       }
     }
   }
+}
+
+test "an announced day stands when a holiday is added to its period and two are taken off" {
+  var world = World(1, 0, is_scheduled: false)
+  steps: List<Step> = [
+    :toggle_holiday(0),
+    :toggle_holiday(1),
+    :work(2),
+    :toggle_holiday(0),
+    :drop_past_holidays,
+  ]
+  for step in steps { world.step(step) }
+  world.finish()
+  expect world.inbox.size == 1 and world.charged_on == march(4)
 }
