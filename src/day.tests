@@ -227,6 +227,67 @@ test "a stored collection moves too" {
   })
 }
 
+// ## Ends and prices after a change of day
+
+test "an end cancels a payment that a later day has put after it" {
+  with_server(() => {
+    id = add_schedule("month", "2027-03-15")
+    pass_days("2027-03-01", "2027-03-20")
+    expect set_day(id, 28).status() == 200
+    pass_days("2027-03-20", "2027-04-16")
+    expect end_schedule(id, "2027-04-16").status() == 200
+    expect payments(id, "status") == "submitted cancelled"
+    pass_days("2027-04-16", "2027-04-30")
+    expect debits() == ["10000 2027-03-15"]
+  })
+}
+
+test "an end leaves a payment that an earlier day has put before it" {
+  with_server(() => {
+    id = add_schedule("month", "2027-03-25")
+    pass_days("2027-03-01", "2027-03-26")
+    expect set_day(id, 5).status() == 200 and end_schedule(id, "2027-04-10").status() == 200
+    pass_days("2027-03-26", "2027-04-30")
+    expect column("/bank/debits", "date") == "03-25 04-05" and payments(id) == "03-25 04-25"
+  })
+}
+
+test "an end leaves a payment that the business has moved past it" {
+  with_server(() => {
+    id = add_schedule("month", "2027-03-15")
+    pass_days("2027-03-01", "2027-03-20")
+    expect move(2, "2027-04-28") == 200 and end_schedule(id, "2027-04-16").status() == 200
+    pass_days("2027-03-20", "2027-04-30")
+    expect column("/bank/debits", "date") == "03-15 04-28"
+  })
+}
+
+test "a new price goes by the date that a change of day has given a payment" {
+  (day, amount_cents, from_date, charged) = each(
+    (28, 5_000, "2027-04-28", "10000 5000 5000"),
+    (5, 12_000, "2027-04-10", "10000 10000 12000"),
+  )
+  with_server(() => {
+    id = add_schedule("month", "2027-03-15")
+    pass_days("2027-03-01", "2027-03-20")
+    expect set_day(id, day).status() == 200
+    expect set_price(id, amount_cents, from_date).status() == 200
+    pass_days("2027-03-20", "2027-05-28")
+    expect column("/bank/debits", "amount_cents") == charged
+    expect column("/bank/debits", "date") == "03-15 04-{day.zero_pad(2)} 05-{day.zero_pad(2)}"
+  })
+}
+
+test "a collection keeps its new price when a change of day puts it before that price's date" {
+  with_server(() => {
+    id = add_schedule("month", "2027-03-15")
+    pass_days("2027-03-01", "2027-03-20")
+    expect set_price(id, 12_000, "2027-04-10").status() == 200 and set_day(id, 5).status() == 200
+    pass_days("2027-03-20", "2027-05-05")
+    expect debits() == ["10000 2027-03-15", "12000 2027-04-05", "12000 2027-05-05"]
+  })
+}
+
 // ## Near an end
 
 test "a collection that a later day moves past the end is still charged" {
