@@ -42,6 +42,10 @@ pub data Collection is Row {
   has_own_amount: Bool = false,  // The business has changed its amount, so no schedule may.
 }
 
+// The date that its schedule last gave it, which ends and prices go by. The business's own moves,
+// weekends and deferrals don't count.
+pub fn Collection.payment_date(self) -> Date? { @shifted_date else @scheduled_date }
+
 // A first notice goes out this many business days before it has to, so that a short outage or a
 // bounce needn't defer the collection.
 const spare_days = 2

@@ -30,7 +30,7 @@ type Step =
   | cancel(whole_mandate: Bool)
   | set_price(Amount)
   | set_day(Days)
-  | end_schedule(is_before_it: Bool)
+  | end_schedule(Days)  // Counted from the last day of February.
   | bounce(is_latest: Bool)
   | set_email(is_new: Bool)
   | toggle_holiday(Days)
@@ -50,7 +50,7 @@ data World {
   wanted_cents: Int,
   wanted_date: Date,
   scheduled_date: Date?,
-  payment_date: Date,  // In March, on the schedule's day as it began.
+  last_date: Date,
   day: Int,
   given_date: Date,  // By the schedule.
   has_own_amount: Bool = false,
@@ -107,7 +107,7 @@ fn World.new(period: Period, ahead: Days, is_scheduled: Bool) -> World {
     wanted_cents,
     wanted_date,
     scheduled_date,
-    payment_date: wanted_date,
+    last_date: wanted_date,
     day: wanted_date.day,
     given_date: wanted_date,
   }
@@ -236,8 +236,8 @@ fn World.set_price(edit self, amount_cents: Cents) {
     return
   }
 
-  if @scheduled_date is some(date)
-      and date >= @today()
+  if @scheduled_date is not none
+      and @given_date >= @today()
       and not @has_own_amount
       and not is_too_late {
     expect @charged_on is none
@@ -265,11 +265,14 @@ fn World.set_day(edit self, day: Day) {
   @day = day
 }
 
-fn World.end_schedule(edit self, is_before_it: Bool) {
-  last_date = if is_before_it { time.date(march(1).start_of_day() - 24h) } else { @payment_date }
+fn World.end_schedule(edit self, last_date: Date) {
+  @plan.end_schedule(schedule_id, last_date) catch _ {
+    expect last_date > @last_date
+    return
+  }
 
-  @plan.end_schedule(schedule_id, last_date) catch _ { expect not is_before_it }
-  if is_before_it and @scheduled_date is not none { @is_cancelled = true }
+  @last_date = last_date
+  if @scheduled_date is not none and @given_date > last_date { @is_cancelled = true }
 }
 
 fn World.bounce(edit self, is_latest: Bool) {
@@ -291,7 +294,7 @@ fn World.step(edit self, step: Step) {
     :cancel(whole_mandate) => @cancel(whole_mandate)
     :set_price(amount) => @set_price(amount.cents)
     :set_day(days) => @set_day(@in_days(days).day)
-    :end_schedule(is_before_it) => @end_schedule(is_before_it)
+    :end_schedule(days) => @end_schedule(march(1).plus_days(days - 1) else panic("it's in 2027"))
     :bounce(is_latest) => @bounce(is_latest)
     :set_email(is_new) => @set_email(is_new)
     :toggle_holiday(days) => {
@@ -351,7 +354,8 @@ const next_steps: List<Step> = [
   :cancel(true),
   :set_price(:too_little),
   :set_day(1),
-  :end_schedule(true),
+  :end_schedule(0),
+  :end_schedule(3),
   :bounce(true),
   :set_email(false),
   :set_email(true),

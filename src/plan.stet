@@ -317,6 +317,7 @@ spec fn has_made(
       if not before.has(key) and after.get(key) is some(made) {
         made.schedule_id == id
           and made.scheduled_date == made.requested_date
+          and made.payment_date() == made.requested_date
           and was.price_on(made.requested_date) == made.amount_cents
           and (not was.is_on_track() or was.has_payment(made.requested_date))
           and not was.has_passed(made.requested_date)
@@ -429,7 +430,7 @@ pub fn Plan.set_price(
     if succeeds and (old self).collections.get(other) is some(was) {
       @collections.get(other) is some(kept)
         and if was.schedule_id == id
-            and was.scheduled_date is some(date)
+            and was.payment_date() is some(date)
             and date >= from_date
             and was.status is not :submitting | :submitted | :cancelled
             and not was.has_own_amount {
@@ -500,6 +501,7 @@ spec fn is_shifted(
   is_unconfirmed =
     was.notice_id is some(notice_id) and notices.get(notice_id)?.delivery == :unconfirmed
   kept == moved
+    and kept.payment_date() == date
     and kept.status.is_open
     and (kept.status == :held or kept.due_at is not none)
     and (kept.status == :awaiting_notice
@@ -662,7 +664,7 @@ pub fn Plan.set_day(edit self, id: Int, day: Day, calendar: Calendar, now: Momen
 // What becomes of a collection when a schedule is ended.
 spec fn after_end(found: Collection?, schedule_id: Int, last_date: Date) -> Collection? {
   was = try found
-  date = was.scheduled_date else return was
+  date = was.payment_date() else return was
   if was.schedule_id != schedule_id or date <= last_date { return was }
   match was.status {
     :submitted | :cancelled => was

@@ -159,7 +159,7 @@ fn World.step(edit self, step: Step) {
       @plan.set_price(id, euros * 100, from, @calendar(), @now)
       @prices.push((from, euros * 100))
       for edit payment in @payments {
-        if payment.date >= from and not payment.is_revised and not payment.is_cancelled {
+        if payment.given_date >= from and not payment.is_revised and not payment.is_cancelled {
           payment.amount_cents = euros * 100
         }
       }
@@ -182,9 +182,9 @@ fn World.step(edit self, step: Step) {
 
       @plan.end_schedule(id, last)
       @last_date = last
-      @payments.retain(payment => payment.is_made or payment.date <= last)
+      @payments.retain(payment => payment.is_made or payment.given_date <= last)
       for edit payment in @payments {
-        if payment.date > last { payment.is_cancelled = true }
+        if payment.given_date > last { payment.is_cancelled = true }
       }
     }
     :revise(place, euros) => {
@@ -243,30 +243,36 @@ test "whatever happens, each payment gets one collection, on time and at its pri
 }
 
 // Generated steps seldom change the day more than once around an end. The payments are on the 15th,
-// and at first the two ends are May 10 and May 20.
-const steps_near_an_end: List<Step> = [
-  :set_day(5),
-  :set_day(15),
-  :set_day(31),
-  :end(70),
-  :end(80),
-  :set_price(2, 72),
-  :move(1, 45),
-  :cancel(1),
-  :stay_stopped(35),
-  :run_job,
-]
+// and at first the two ends are the 10th and the 20th of one month.
+fn steps_near_an_end(tenth: Days) -> List<Step> {
+  [
+    :set_day(5),
+    :set_day(15),
+    :set_day(31),
+    :end(tenth),
+    :end(tenth + 10),
+    :set_price(2, tenth + 2),
+    :move(1, 45),
+    :cancel(1),
+    :stay_stopped(35),
+    :run_job,
+  ]
+}
 
-fn World.try_every_order(self, count: Int) {
+fn World.try_every_order(self, steps: [Step], count: Int) {
   @compare()
-  for step in if count > 0 { steps_near_an_end } else { [] } {
+  if count == 0 { return }
+  for step in steps {
     var world = copy self
     world.step(step)
-    world.try_every_order(count - 1)
+    world.try_every_order(steps, count - 1)
   }
 }
 
 test "so it does through any five changes of its day, its end and its price" {
   set_time_limit(2m)
-  World(:month, 14, 3).try_every_order(5)
+
+  // May's payment has no collection yet. With ten days' notice, April's has one from the start.
+  (period, tenth) = each((3, 70), (10, 40))
+  World(:month, 14, period).try_every_order(steps_near_an_end(tenth), 5)
 }
