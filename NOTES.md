@@ -15,7 +15,7 @@
 8. A failed try to mail never counts as a delivered notice.
 9. `mail_error` never holds the relay's login.
 10. Each payment of a schedule gets exactly one collection, through crashes, restarts and several running copies, unless an end, the mandate's cancellation or its limit comes first. One that has been moved or cancelled is never made again, whatever its schedule's day becomes.
-11. Once an end has been accepted, no new attempt begins to charge a payment that was scheduled after it.
+11. Once an end has been accepted, no new attempt begins to charge a payment that's dated after it, apart from a collection that an earlier release stored that way.
 12. Nobody is charged under a schedule without the notice that any other collection needs.
 13. A collection's `schedule_id` and `scheduled_date` never change.
 14. A mandate never has more than 2,000 collections, whether they were entered or scheduled.
@@ -47,7 +47,7 @@
 - A payer isn't told of a cancellation.
 - Cancelling a mandate cancels its open collections. One that's `submitting` isn't tried again, and ends the next day as `submitted` if the bank has it, or else as `cancelled`. That doesn't set `cancel_requested`. A bounce stops its tries too.
 - A payment's collection appears just after midnight UTC, 30 calendar days before its first notice is due by the holidays that are listed then.
-- An end and a price change go by a collection's `scheduled_date`, wherever it has been moved or deferred to, even by a change of day. So one that's scheduled on or before the end is still charged, even if that falls after the end.
+- A collection that a change of day leaves where it is keeps its payment's date too, so ends and prices go by the old day for it.
 - A `last_date` that a schedule was added with is an end, so ending that schedule at a later date gives 409. A schedule can't be lengthened, and the later payments need a new one.
 - A price change doesn't reach a `submitting` collection, even if the bank then turns out to lack it. That collection gets its new notice for the amount that it kept, unless it's revised.
 - A revision only shields a collection from price changes if it changes the amount that the collection has then. It's then shielded for good, even if it's revised back.

@@ -257,14 +257,24 @@ pub spec fn Plan.is_for_payment(self, id: Int, schedule_id: Int, date: Date) -> 
     and made.scheduled_date == date
 }
 
-// Whether a collection's payment won't get another, and can't be charged if it's after the end.
+// Whether a collection's payment won't get another.
 pub spec fn Plan.follows_its_schedule(self, id: Int) -> Bool {
   made = @collections.get(id) else return true
   schedule_id = made.schedule_id else return true
   @schedules.get(schedule_id) is some(recurring)
     and made.scheduled_date is some(date)
     and recurring.has_passed(date)
-    and (recurring.last_date is not some(last) or date <= last or made.is_stopped())
+}
+
+// Whether a collection may still be charged, though its payment is dated after its schedule's end.
+pub spec fn Plan.outlives_its_end(self, id: Int) -> Bool {
+  @collections.get(id) is some(made)
+    and not made.is_stopped()
+    and made.payment_date() is some(date)
+    and made.schedule_id is some(schedule_id)
+    and @schedules.get(schedule_id) is some(recurring)
+    and recurring.last_date is some(last)
+    and date > last
 }
 
 // Whether a schedule's next payment, if it has one, is a real one, under a mandate that's in force.
@@ -448,7 +458,7 @@ pub fn Plan.set_price(
 
   for made_id, edit made in @collections {
     if made.schedule_id == id
-        and made.scheduled_date is some(date)
+        and made.payment_date() is some(date)
         and date >= from_date
         and made.status.is_open
         and not made.has_own_amount {
@@ -696,6 +706,10 @@ pub fn Plan.end_schedule(edit self, id: Int, last_date: Date) {
     }
   }
 
+  claim every other: Int {
+    if succeeds and @collections.get(other)?.schedule_id == id { not @outlives_its_end(other) }
+  }
+
   edit found = @schedules.get(id) else fail error.not_found()
   if found.ends_before(last_date) {
     fail error.conflict("That schedule already ends earlier.", code: "ends_earlier")
@@ -713,7 +727,7 @@ pub fn Plan.end_schedule(edit self, id: Int, last_date: Date) {
         }
     }
 
-    if made.schedule_id == id and made.scheduled_date is some(date) and date > last_date {
+    if made.schedule_id == id and made.payment_date() is some(date) and date > last_date {
       made.withdraw()
     }
   }

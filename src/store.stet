@@ -266,8 +266,14 @@ fn keep_rules<T: Owned>(
     }
   }
 
-  // Nothing that's scheduled after an end can be charged. The next three claims rest on this too,
-  // and it's true of a plan that has no schedules.
+  // Nothing that's dated after an end can be charged, unless an earlier release stored it that way.
+  claim every id: Int {
+    if succeeds and (old plan).has_sound_schedules() and plan.outlives_its_end(id) {
+      (old plan).outlives_its_end(id)
+    }
+  }
+
+  // That claim and the next three rest on this, which is true of a plan that has no schedules.
   claim if succeeds and (old plan).has_sound_schedules() { plan.has_sound_schedules() }
 
   // A schedule only makes collections for its payments.
