@@ -290,12 +290,46 @@ test "a collection keeps its new price when a change of day puts it before that 
 
 // ## Near an end
 
-test "a collection that a later day moves past the end is still charged" {
+test "a collection that a later day would put after the end moves to the end" {
   with_server(() => {
-    id = add_schedule("month", "2027-03-02", "2027-04-02")
-    expect set_day(id, 20).status() == 200
-    pass_days("2027-03-01", "2027-04-20")
-    expect column("/bank/debits", "date") == "03-04 04-20"
+    id = add_schedule("month", "2027-03-15")
+    pass_days("2027-03-01", "2027-03-20")
+    expect end_schedule(id, "2027-04-16").status() == 200 and set_day(id, 28).status() == 200
+    expect payments(id, "requested_date") == "03-15 04-16" and payments(id) == "03-15 04-15"
+    pass_days("2027-03-20", "2027-04-30")
+    expect column("/bank/debits", "date") == "03-15 04-16" and notice_days(2) == "04-09"
+  })
+}
+
+test "so does a payment that has no collection yet" {
+  with_server(() => {
+    id = add_schedule("month", "2027-03-15", "2027-06-15")
+    expect set_day(id, 16).status() == 200
+    pass_days("2027-03-01", "2027-06-17")
+    expect column("/bank/debits", "date") == "03-15 04-16 05-17 06-15"
+    expect payments(id) == "03-15 04-16 05-16 06-15" and column("/schedules", "day") == "16"
+  })
+}
+
+test "that payment follows later changes of day, until an end removes it" {
+  with_server(() => {
+    id = add_schedule("quarter", "2027-03-15", "2027-06-15")
+    for (day, expected) in [(25, 15), (10, 10), (25, 15)] {
+      expect set_day(id, day).status() == 200 and next_date(id) == "2027-06-{expected}"
+    }
+
+    expect end_schedule(id, "2027-06-15").text_at("next_date") == "2027-06-15"
+    expect end_schedule(id, "2027-06-14").json_at("next_date") == "null"
+    expect set_day(id, 10).json_at("next_date") == "null"
+  })
+}
+
+test "an earlier day adds no payment in the month of the end" {
+  with_server(() => {
+    id = add_schedule("month", "2027-03-15", "2027-06-10")
+    expect set_day(id, 5).status() == 200
+    pass_days("2027-03-01", "2027-06-11")
+    expect column("/bank/debits", "date") == "03-15 04-05 05-05"
   })
 }
 
@@ -311,53 +345,61 @@ test "an earlier day doesn't bring back a payment that an end has removed" {
   })
 }
 
-test "a payment that a later day puts after the end gets no collection" {
-  with_server(() => {
-    (soon, later) = (
-      add_schedule("month", "2027-03-15", "2027-04-20"),
-      add_schedule("month", "2027-03-15", "2027-05-20"),
-    )
-    expect set_day(soon, 20).text_at("next_date") == "2027-04-20"
-    expect set_day(soon, 21).json_at("next_date") == "null" and set_day(later, 21).status() == 200
-    pass_days("2027-07-01", "2027-07-01")
-    expect payments(soon) == "03-15" and payments(later) == "03-15 04-21"
-  })
-}
-
-test "that payment comes back, once, if the day changes again" {
-  with_server(() => {
-    id = add_schedule("quarter", "2027-03-15", "2027-06-15")
-    expect set_day(id, 25).json_at("next_date") == "null"
-    expect set_day(id, 15).text_at("next_date") == "2027-06-15"
-    expect set_day(id, 25).json_at("next_date") == "null"
-    pass_days("2027-03-01", "2027-06-01")
-    expect set_day(id, 10).json_at("next_date") == "null" and payments(id) == "03-15 06-10"
-    for day in [25, 14] { expect set_day(id, day).json_at("next_date") == "null" }
-    pass_days("2027-06-01", "2027-06-30")
-    expect column("/bank/debits", "date") == "03-15 06-14"
-  })
-}
-
-test "it doesn't come back after another end, or for a date that has passed" {
-  with_server(() => {
-    (ended, passed) = (
-      add_schedule("quarter", "2027-03-15", "2027-06-15"),
-      add_schedule("quarter", "2027-03-15", "2027-06-15"),
-    )
-    for id in [ended, passed] { expect set_day(id, 25).json_at("next_date") == "null" }
-    expect end_schedule(ended, "2027-06-15").status() == 200
-    expect set_day(ended, 10).json_at("next_date") == "null"
-    pass_days("2027-06-11", "2027-06-11")
-    expect set_day(passed, 10).json_at("next_date") == "null"
-    expect column("/collections", "scheduled_date") == "03-15 03-15"
-  })
-}
-
 test "a stored schedule keeps the months that its end left it" {
   with_old_schedules(() => {
     for id in [1, 2, 6] { expect set_day(id, 5).status() == 200 }
     pass_days("2027-09-01", "2027-09-01")
     expect payments(1) == "03-15 04-05 05-05" and payments(2) == "05-05 08-05"
     expect payments(6) == "05-31 06-05"
+  })
+}
+
+// Runs the server on what an earlier release left after a later day. It had dropped the first
+// schedule's last payment, moved the second's past the end, and not yet reached the third's.
+fn with_old_ends(scene: fn()) {
+  inserts: [Sql] = [
+    "insert into mandate values (default, 'Ann Lee', 'ann@example.com', 'EUR', 3, 2.5, false)",
+    """
+      insert into schedule
+        (mandate_id, first_date, every, day, last_date, last_month, amounts, next_date, due_at)
+      select 1, '2027-02-15', every, 23, make_date(2027, month, 16), 2027 * 12 + month,
+        jsonb_build_array(jsonb_build_object('from_date', '2027-02-15', 'amount_cents', 10000)),
+        next::date, next::date - 40
+      from (values ('quarter', 5, null), ('month', 3, null), ('month', 5, '2027-04-23'))
+        as old (every, month, next)
+      """,
+    """
+      insert into collection (mandate_id, amount_cents, requested_date, date, status, due_at,
+        schedule_id, scheduled_date, shifted_date)
+      values (1, 10000, '2027-03-23', '2027-03-23', 'awaiting_notice', '2027-03-16',
+        2, '2027-03-15', '2027-03-23')
+      """,
+  ]
+
+  with_old_rows(inserts, migrations: 17, scene)
+}
+
+test "a stored schedule gets its last payment, unless its next date is already null" {
+  with_old_ends(() => {
+    for day in [10, 25] { expect set_day(1, day).json_at("next_date") == "null" }
+    pass_days("2027-06-01", "2027-06-01")
+    expect payments(1) == "" and payments(3) == "04-23 05-16"
+  })
+}
+
+type LaterChange = nothing | new_day | same_end
+
+test "a collection that was stored after its end stays there, until a new day or another end" {
+  (change, charged_on) =
+    each((LaterChange.nothing, "03-23"), (LaterChange.new_day, "03-16"), (LaterChange.same_end, ""))
+  with_old_ends(() => {
+    match change {
+      :nothing => {}
+      :new_day => expect set_day(2, 24).status() == 200
+      :same_end => expect end_schedule(2, "2027-03-16").status() == 200
+    }
+
+    pass_days("2027-03-01", "2027-03-24")
+    expect column("/bank/debits", "date") == charged_on
   })
 }
