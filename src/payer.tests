@@ -79,11 +79,12 @@ fn World.new(period: Period, ahead: Days, is_scheduled: Bool) -> World {
   }
 
   (wanted_cents, wanted_date) = (Amount.usual.cents, march(1 + ahead))
+  last_date = march(4 + ahead)
   var monthly = Schedule(Terms {
     amount_cents: wanted_cents,
     first_date: wanted_date.plus_months(-1) else panic("it's in 2027"),
     every: :month,
-    last_date: wanted_date,
+    last_date,
   })
 
   monthly.stop()
@@ -107,7 +108,7 @@ fn World.new(period: Period, ahead: Days, is_scheduled: Bool) -> World {
     wanted_cents,
     wanted_date,
     scheduled_date,
-    last_date: wanted_date,
+    last_date,
     day: wanted_date.day,
     given_date: wanted_date,
   }
@@ -252,14 +253,15 @@ fn World.set_day(edit self, day: Day) {
     return
   }
 
+  date = min(march(day), @last_date)
   if @scheduled_date is not none
       and day != @day
-      and march(day) >= @today()
+      and date >= @today()
       and @wanted_date == @given_date
       and not is_too_late {
     expect @charged_on is none
-    @wanted_date = march(day)
-    @given_date = march(day)
+    @wanted_date = date
+    @given_date = date
   }
 
   @day = day
@@ -354,6 +356,7 @@ const next_steps: List<Step> = [
   :cancel(true),
   :set_price(:too_little),
   :set_day(1),
+  :set_day(12),
   :end_schedule(0),
   :end_schedule(3),
   :bounce(true),

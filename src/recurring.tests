@@ -30,7 +30,6 @@ data Payment {
   requested_date: Date,
   amount_cents: Int = 100,
   is_made: Bool = false,
-  is_left_out: Bool = false,  // A change of day has put it after the end.
   is_revised: Bool = false,
   is_cancelled: Bool = false,
 }
@@ -96,7 +95,7 @@ fn World.expect_collections(edit self) {
       while not @is_business_day(day) { day = days_after(day, -1) }
     }
 
-    if day <= @in_days(30) and not @payments[at].is_left_out { @payments[at].is_made = true }
+    if day <= @in_days(30) { @payments[at].is_made = true }
   }
 }
 
@@ -105,24 +104,22 @@ fn World.collection_at(self, place: Int) -> Int? {
   @plan.collections.keys().get(place)
 }
 
-fn World.next_date(self) -> Date? {
-  @payments.first_where(payment => not payment.is_made and not payment.is_left_out)?.date
-}
+fn World.next_date(self) -> Date? { @payments.first_where(payment => not payment.is_made)?.date }
 
 fn World.set_day(edit self, day: Day) {
-  (today, is_over) = (@in_days(0), @next_date() is none)
+  today = @in_days(0)
   @day = day
   for edit payment in @payments {
     if payment.date == @first_date { continue }
-    date = Date.of(payment.date.year, payment.date.month, day)
+    on_day = Date.of(payment.date.year, payment.date.month, day)
       else days_after(days_after(payment.date.with_day(1), 31).with_day(1), -1)
+    date = if on_day > @last_date { @last_date } else { on_day }
     if not payment.is_made {
       payment = Payment {
         date,
         given_date: date,
         requested_date: date,
         amount_cents: @prices.last_where(price => price.0 <= date)?.1 else 100,
-        is_left_out: date > @last_date or (is_over and date < today),
       }
     } else if not payment.is_cancelled
         and date >= today

@@ -104,6 +104,15 @@ pub spec fn Schedule.is_same_payment(self, one: Date, other: Date) -> Bool {
   one == other or (@day is not none and one.year == other.year and one.month == other.month)
 }
 
+// Whether it has each of the other's payments, on whatever day of the month.
+pub spec fn Schedule.has_payments_of(self, other: Schedule) -> Bool {
+  every date: Date {
+    if other.has_payment(date) {
+      any own: Date { @has_payment(own) and @is_same_payment(date, own) }
+    }
+  }
+}
+
 pub spec fn Schedule.is_on_track(self) -> Bool {
   @next_date is not some(next) or @has_payment(next)
 }
@@ -161,7 +170,8 @@ pub fn Schedule.set_day(edit self, day: Day) {
   require @day is not none
   claim if (old self).is_on_track() { @is_on_track() }
 
-  // The same payments are still to come, apart from one that's now after the end.
+  // No payment is added or removed, and the same ones are still to come.
+  claim @has_payments_of(old self) and (old self).has_payments_of(self)
   claim every date: Date {
     if (old self).is_on_track() and @has_payment(date) {
       @has_passed(date) == (old self).has_passed(date)

@@ -259,6 +259,22 @@ fn keep_rules<T: Owned>(
     }
   }
 
+  // Nothing adds a payment to a schedule, and only an end removes one.
+  claim every id: Int {
+    if succeeds and (old plan).schedules.get(id) is some(was) {
+      plan.schedules.get(id) is some(kept)
+        and was.has_payments_of(kept)
+        and (kept.has_payments_of(was) or kept.last_date != was.last_date)
+    }
+  }
+
+  // A schedule that has no next payment never gets one, since the business may have entered it.
+  claim every id: Int {
+    if succeeds and (old plan).schedules.get(id) is some(was) and was.next_date is none {
+      plan.schedules.get(id) is some(kept) and kept.next_date is none
+    }
+  }
+
   // A month whose payment an end has removed never gets one back.
   claim every id: Int, date: Date {
     if succeeds and (old plan).schedules.get(id) is some(was) and was.has_closed(date) {
