@@ -1,8 +1,7 @@
 # Notes
 
 ## Open questions
-1. **Should a schedule lose its last payment when a new day puts that after `last_date`?** Here it does, by rule 11, unless the payment already has its collection. So a schedule on the 15th that ends on December 15 collects nothing for December once its day is 25, and that payment has to be entered by hand. It could instead stay on its old day.
-2. **Should an earlier day add a payment in the month of the end?** Here it doesn't, since payments stay in the same months, and by rule 11. So a schedule on the 15th that ends on June 10 collects nothing for June, even once its day is 5.
+None.
 
 ## Rules that must always hold
 1. Nobody is charged unless a delivered notice for that collection was sent at least the notice period earlier.
@@ -21,6 +20,7 @@
 14. A mandate never has more than 2,000 collections, whether they were entered or scheduled.
 15. A change of day never touches another schedule, or a collection that the business entered or has moved elsewhere.
 16. A change of day never changes an existing collection's amount.
+17. A change of day never adds or removes a payment. One that an end has removed never comes back, and a `next_date` of null stays null.
 
 ## Other rules
 - Business days are Monday to Friday in UTC, less the holidays that the operator lists.
@@ -55,4 +55,3 @@
 - A schedule can be ended after its mandate has been cancelled. Adding a schedule or changing its price or its day there gives 409, even with a date that has passed or the day that it already has.
 - An end in the year 0 gives 400, since the database has no such year.
 - A collection that the business has moved follows changes of day again once it's moved back to the date that its schedule last gave it.
-- A payment that a change of day has put after the end comes back if another change puts it on or before the end. It doesn't if the schedule has been ended again meanwhile, or if it's the only one left and its new date has passed.

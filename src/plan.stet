@@ -468,20 +468,12 @@ pub fn Plan.set_price(
   }
 }
 
-// Whether a schedule has made a collection for that date's month, or a later one.
-fn has_reached(collections: Map<Int, Collection>, schedule_id: Int, date: Date) -> Bool {
-  collections.any((_, made) => {
-    made.schedule_id == schedule_id
-      and made.scheduled_date is some(scheduled)
-      and scheduled >= date.with_day(1)
-  })
-}
-
 // The date that a collection is moved to when a schedule gets a new day, unless it stays put.
 spec fn shift_of(was: Collection, id: Int, recurring: Schedule, now: Moment) -> Date? {
   (scheduled, first) = (try was.scheduled_date, recurring.first_date)
   is_first = scheduled.year == first.year and scheduled.month == first.month
-  date = if is_first { first } else { scheduled.with_day(try recurring.day) }
+  on_day = if is_first { first } else { scheduled.with_day(try recurring.day) }
+  date = if recurring.last_date is some(last) and on_day > last { last } else { on_day }
   stays = was.schedule_id != id
     or was.status is :submitting | :submitted | :cancelled
     or date < time.date(now)
@@ -574,7 +566,7 @@ fn Plan.shift_collections(edit self, id: Int, calendar: Calendar, now: Moment) {
         and made.scheduled_date is some(scheduled)
         and made.status.is_open
         and made.requested_date == (made.shifted_date else scheduled) {
-      date = recurring.same_month_as(scheduled)
+      date = recurring.date_for(scheduled)
       if date == made.requested_date or date < time.date(now) { continue }
       shift(edit made, made_id, date, @notices, @mandate, calendar, now)
     }
@@ -656,15 +648,6 @@ pub fn Plan.set_day(edit self, id: Int, day: Day, calendar: Calendar, now: Momen
 
   if found.day == day { return }
   found.set_day(day)
-
-  // The old day may have put the last payment after the end.
-  if found.next_date is none
-      and found.payment_at_end() is some(date)
-      and date >= time.date(now)
-      and not has_reached(@collections, id, date) {
-    found.next_date = date
-  }
-
   prove if (old self).has_sound_schedules() { @has_sound_schedules() }
   @shift_collections(id, calendar, now)
   prove if (old self).has_sound_schedules() { @has_sound_schedules() }

@@ -72,7 +72,8 @@ pub spec fn Schedule.has_payment(self, date: Date) -> Bool {
   is_the_day = if months == 0 {
     date == @first_date
   } else {
-    @day is some(day) and date.day == min(day, month_size)
+    @day is some(day)
+      and (date.day == min(day, month_size) or (date == @last_date and date.day < day))
   }
 
   is_ended = (@last_date is some(last) and date > last) or @has_closed(date)
@@ -141,28 +142,50 @@ pub fn Schedule.date_after(self, date: Date) -> Date? {
     :year => @same_month_as(try date.plus_months(12))
   }
 
-  if @leaves_out(next) { none } else { next }
+  if @leaves_out(next) { none } else { @no_later_than_end(next) }
 }
 
-// The date that a payment has in that date's month, unless the schedule is weekly.
-pub fn Schedule.same_month_as(self, date: Date) -> Date {
+// The schedule's day in that date's month, whatever its end, unless the schedule is weekly.
+fn Schedule.same_month_as(self, date: Date) -> Date {
   if month_of(date) == month_of(@first_date) { @first_date } else { date.with_day(@day else 31) }
 }
 
+fn Schedule.no_later_than_end(self, date: Date) -> Date { min(date, @last_date else date) }
+
+// The date that the schedule now gives the payment of that date's month.
+pub fn Schedule.date_for(self, date: Date) -> Date { @no_later_than_end(@same_month_as(date)) }
+
 pub fn Schedule.ends_before(self, date: Date) -> Bool { @last_date is some(last) and last < date }
 
-// Whether an end rules out a payment on that date.
+// Whether an end has removed the payment that would fall on that date. If the schedule has a day,
+// that goes by the month alone, so that a change of day can't alter it.
 fn Schedule.leaves_out(self, date: Date) -> Bool {
-  @ends_before(date) or (@last_month is some(month) and month < month_of(date))
+  @ends_before(if @day is none { date } else { date.with_day(1) })
+    or (@last_month is some(month) and month < month_of(date))
 }
 
 pub fn Schedule.set_end(edit self, last_date: Date) {
+  // This comes first, since the old end may be that month's payment's date.
+  if @day is not none {
+    month = month_of(last_date) - if @date_for(last_date) > last_date { 1 } else { 0 }
+    @last_month = min(month, @last_month else month)
+  }
+
   @last_date = last_date
   if @next_date is some(date) and date > last_date { @stop() }
-  if @day is none { return }
+}
 
-  month = month_of(last_date) - if @same_month_as(last_date) > last_date { 1 } else { 0 }
-  @last_month = min(month, @last_month else month)
+proof fn any_day_keeps_payments(was: Schedule, kept: Schedule) {
+  require was.day is not none and kept.day is not none
+  require kept.first_date == was.first_date and kept.every == was.every
+  require kept.last_date == was.last_date and kept.last_month == was.last_month
+  claim kept.has_payments_of(was)
+
+  prove every date: Date {
+    if was.has_payment(date) {
+      kept.has_payment(kept.date_for(date)) and kept.is_same_payment(date, kept.date_for(date))
+    }
+  }
 }
 
 // Schedules the payments that have no collection yet for another day of their months.
@@ -173,30 +196,13 @@ pub fn Schedule.set_day(edit self, day: Day) {
   // No payment is added or removed, and the same ones are still to come.
   claim @has_payments_of(old self) and (old self).has_payments_of(self)
   claim every date: Date {
-    if (old self).is_on_track() and @has_payment(date) {
-      @has_passed(date) == (old self).has_passed(date)
-    }
+    if (old self).is_on_track() { @has_passed(date) == (old self).has_passed(date) }
   }
 
   @day = day
-  next = @same_month_as(@next_date else return)
-  if @ends_before(next) { @stop() } else { @next_date = next }
-}
-
-// Returns the payment in the month of the end, if there is one.
-pub fn Schedule.payment_at_end(self) -> Date? {
-  require @day is not none
-  claim if result is some(date) { @has_payment(date) }
-
-  date = @same_month_as(try @last_date)
-  months_apart = match @every {
-    :quarter => 3
-    :year => 12
-    else => 1
-  }
-
-  is_in_step = (month_of(date) - month_of(@first_date)) % months_apart == 0
-  if date >= @first_date and is_in_step and not @leaves_out(date) { date } else { none }
+  @next_date = @next_date.map(next => @date_for(next))
+  proof any_day_keeps_payments(old self, self)
+  proof any_day_keeps_payments(self, old self)
 }
 
 // The amount of the last entry in `amounts` that has begun by that date.
