@@ -4,7 +4,7 @@ import server/scenarios { kill, start, wait }
 import ./samples { march }
 import ./steps {
   add_collection, add_mandate, business, go_to, noticed_collection, reaches, state, test_keys,
-  with_server,
+  with_server, column, debits, notice_days, pass_days,
 }
 
 with scenarios
@@ -79,5 +79,33 @@ test "whatever fails or changes while a new holiday is applied, each payer is to
     if revised.end is :status(200) {
       expect business().get("/collections/{first}").int_at("amount_cents") == 20_000
     }
+  })
+}
+
+// ## Holidays that have passed
+
+type Interlude = running | stopped | restarted_with_none
+
+test "holidays that have passed don't become days of notice when they're taken off the list" {
+  interlude = each(Interlude.all)
+  with_server(() => {
+    go_to(25)
+    terms = `{"amount_cents":10000,"requested_date":"2027-04-01"}`
+    id = business().post("/mandates/{add_mandate()}/collections", terms).int_at("id")
+    pass_days("2027-03-25", if interlude == :stopped { "2027-03-25" } else { "2027-03-30" })
+    if interlude == :restarted_with_none { restart([], 30) }
+    restart([31], 30)
+    pass_days("2027-03-30", "2027-04-05")
+    expect notice_days(id) == "03-25 03-30" and debits() == ["10000 2027-04-05"]
+  })
+}
+
+test "a holiday that's taken off the list in time is a day of notice" {
+  with_server(() => {
+    restart([29], 24)
+    go_to(25)
+    _ = add_collection(add_mandate(), 10_000, 31)
+    pass_days("2027-03-25", "2027-03-31")
+    expect debits() == ["10000 2027-03-31"]
   })
 }
