@@ -1,7 +1,7 @@
 // Restarts the server with other holidays, and follows a collection for each day to the bank.
 import keys
 import server/scenarios { kill, start, wait }
-import ./samples { march }
+import ./samples { date, march }
 import ./steps {
   add_collection, add_mandate, business, go_to, noticed_collection, reaches, state, test_keys,
   with_server, column, debits, notice_days, pass_days,
@@ -107,5 +107,39 @@ test "a holiday that's taken off the list in time is a day of notice" {
     _ = add_collection(add_mandate(), 10_000, 31)
     pass_days("2027-03-25", "2027-03-31")
     expect debits() == ["10000 2027-03-31"]
+  })
+}
+
+test "through any two restarts, the days of notice are those that weren't holidays as they passed" {
+  set_time_limit(5m)
+  first = each(2, 3, 4)
+
+  // Each restart lists one holiday, in place of all the others.
+  restarts = [(first, first + each(0, 1)), (each(4, 8), 9)]
+  with_server(() => {
+    var holidays: List<Int> = [2, 3, 8]
+    restart(holidays, 1)
+    ann = add_mandate()
+    for today in 1..=15 {
+      go_to(today)
+      for (day, listed) in restarts {
+        if day != today { continue }
+        restart([listed], today)
+        holidays = holidays.filter(holiday => holiday < today) + [listed]
+      }
+
+      if today <= 4 {
+        id = add_collection(ann, 100, today)
+        expect reaches(id, "noticed", first_day(today, today, holidays))
+      }
+
+      wait(3s)
+    }
+
+    for id in 1..=4 {
+      told_on = date("2027-{notice_days(id).last_bytes(5)}").day
+      charged_on = date(state(id).trim_prefix("submitted ")).day
+      expect first_day(charged_on, told_on, holidays) == charged_on
+    }
   })
 }
