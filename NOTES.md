@@ -21,9 +21,11 @@ None.
 15. A change of day never touches another schedule, or a collection that the business entered or has moved elsewhere.
 16. A change of day never changes an existing collection's amount.
 17. A change of day never adds or removes a payment. One that an end has removed never comes back, and a `next_date` of null stays null.
+18. A day that has passed as a holiday never counts as a day of notice.
 
 ## Other rules
-- Business days are Monday to Friday in UTC, less the holidays that the operator lists.
+- Business days are Monday to Friday in UTC, less the holidays.
+- A date that has already passed when it's first listed is a holiday for good too. A start counts as a run once it has saved its holidays, even if it then can't listen.
 - A notice is delivered once the relay has accepted it, for as long as nobody reports a bounce. A bounce that's reported after the bank has the collection is recorded, but can't recall it.
 - The notice period is counted in dates, from the day that the notice is sent, with no cut-off time. So with a period of one day, a notice at 23:59 allows a debit a minute later. A notice that's sent on a weekend or a holiday counts as sent on the next business day.
 - A collection that's requested for a weekend or a holiday falls on the next business day. A date that has passed is refused.

@@ -1,5 +1,4 @@
-// Business days, which are Monday to Friday in UTC, apart from the listed holidays.
-import settings
+// Business days, which are Monday to Friday in UTC, apart from the holidays.
 import time { Date }
 
 // Inside this module a day is its number, where 0 is Thursday, January 1, 1970.
@@ -7,25 +6,6 @@ pub type Calendar { holidays: Set<Int> }
 
 pub fn Calendar.new(holidays: [Date]) -> Calendar {
   Calendar { holidays: Set.of(holidays.map(holiday => Int(holiday.day_number()))) }
-}
-
-// Reads HOLIDAYS, a list of dates with commas between them.
-pub fn from_settings() -> Calendar {
-  var holidays = List<Date>()
-  for text in settings.list("HOLIDAYS") else [] {
-    holiday = Date.parse(text)
-      else fail settings.invalid("HOLIDAYS", "each has to be a date, such as 2027-12-24")
-
-    // The last date that there is, a Friday, has to stay open so that every date has a business
-    // day.
-    if holiday.year == 9999 {
-      fail settings.invalid("HOLIDAYS", "each has to be before the year 9999")
-    }
-
-    holidays.push(holiday)
-  }
-
-  Calendar(holidays)
 }
 
 pub spec fn Calendar.is_business_day(self, day: Int) -> Bool {

@@ -154,5 +154,8 @@ pub Migrations is db.Schema {
         """,
     ),
     db.step("add_shifted_date", "alter table collection add column shifted_date date"),
+
+    // An older build wouldn't keep the holidays that have passed, so it mustn't start.
+    db.step("create_holiday", "create table holiday (date date primary key)").block_rollback(),
   ]
 }

@@ -5,12 +5,12 @@ import keys
 import net
 import settings
 import system
+import time { Date }
 import server/config
 import server/db { Db }
 import server/http
 import ./access
 import ./bank { Bank, SimulatedBank }
-import ./calendar { Calendar }
 import ./collection_routes
 import ./database
 import ./holidays
@@ -29,6 +29,7 @@ claim never uses Db.write except [
   store.record_delivery,
   store.end_submission,
   store.add_mandate,
+  holidays.carry_over,
   SimulatedBank.submit,
 ]
 
@@ -53,7 +54,7 @@ fn add_routes(edit router: http.Router<Text>) {
 
 const http_config = http.Config { max_body: 65_536 }
 
-pub type Setup { host: net.Host, port: net.Port, token: keys.Key, business_days: Calendar }
+pub type Setup { host: net.Host, port: net.Port, token: keys.Key, listed_holidays: List<Date> }
 
 pub fn read_setup() -> Setup {
   host = settings.host("HOST") else "127.0.0.1"
@@ -64,7 +65,7 @@ pub fn read_setup() -> Setup {
     fail config.invalid("API_TOKEN", "it's under 16 bytes, so it could be guessed")
   }
 
-  Setup { host, port, token, business_days: calendar.from_settings() }
+  Setup { host, port, token, listed_holidays: holidays.from_settings() }
 }
 
 pub fn open_database() -> db.Database {
@@ -76,7 +77,7 @@ pub fn open_database() -> db.Database {
 
 // Serves the routes and runs the jobs, with the caller's database, bank and mailroom.
 pub fn serve(setup: Setup) {
-  with settings.Given = settings.give(setup.business_days) {
+  with settings.Given = settings.give(holidays.carry_over(setup.listed_holidays)) {
     http.serve(
       setup.host,
       setup.port,

@@ -34,7 +34,7 @@ type Step =
   | bounce(is_latest: Bool)
   | set_email(is_new: Bool)
   | toggle_holiday(Days)
-  | drop_past_holidays
+  | drop_past_holidays  // As an upgrade from a release that didn't keep them can.
   | apply_holidays
   | set_relay(RelayState)
   | set_bank(BankState)
