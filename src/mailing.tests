@@ -62,13 +62,38 @@ test "a collection that's cancelled while the relay is down shows no failure" {
   })
 }
 
-test "nor does one that's put off and then refused" {
+test "a collection that the relay's refusal holds shows why, until it's released" {
+  with_server(() => {
+    set_peer("smtp", :status(550))
+    id = add_collection(add_mandate(), 10_000, 4)
+    expect reaches(id, "held", 4)
+    (since, reason) = (failing_since(id), mail_error(id))
+    expect reason.contains("550") and since.starts_with(`"2027-03-01T09:00`)
+    expect listed("status=held&mail_failing=true") == [id]
+
+    expect revise(id, 20_000, 4).text_at("status") == "held"
+    kill()
+    start([])
+    wait(5s)
+    expect failing_since(id) == since and mail_error(id) == reason
+
+    set_peer("smtp", :ok)
+    expect set_email(1, "ann@example.com").status() == 200 and shows_no_failure(id)
+    expect reaches(id, "noticed", 4) and shows_no_failure(id)
+    expect bounce(2).text_at("status") == "held" and shows_no_failure(id)
+  })
+}
+
+test "one that's put off and then refused shows its first failure's time, until it's cancelled" {
   with_server(() => {
     set_peer("smtp", :status(451))
     id = add_collection(add_mandate(), 10_000, 4)
     expect comes_to_show(id, "451")
+    since = failing_since(id)
     set_peer("smtp", :status(550))
-    expect reaches(id, "held", 4, 10m) and shows_no_failure(id)
+    expect reaches(id, "held", 4, 10m)
+    expect mail_error(id).contains("550") and failing_since(id) == since
+    expect cancel(id).status() == 200 and shows_no_failure(id)
   })
 }
 
@@ -150,7 +175,8 @@ test "however a run of failures ends, the next one starts afresh" {
     set_peer("smtp", :status(451))
     id = add_collection(add_mandate(), 10_000, 4)
     expect comes_to_show(id, "451")
-    match each(Ending.all) {
+    ending = each(Ending.all)
+    match ending {
       :delivery => set_peer("smtp", :ok)
       :refusal => set_peer("smtp", :status(550))
       :reported_bounce => expect bounce(1).status() == 200
@@ -158,10 +184,11 @@ test "however a run of failures ends, the next one starts afresh" {
 
     skip_to_next_try()
     expect becomes_true(30s, () => not state(id).starts_with("awaiting_notice"))
-    expect shows_no_failure(id) and listed("mail_failing=false") == [id]
+    is_shown = ending == :refusal  // That run only ends as the collection is released.
+    expect shows_no_failure(id) != is_shown and listed("mail_failing={is_shown}") == [id]
 
     set_peer("smtp", :down)
-    expect revise(id, 20_000, 4).status() == 200 and shows_no_failure(id)
+    expect revise(id, 20_000, 4).status() == 200 and shows_no_failure(id) != is_shown
     expect set_email(1, "ann@example.com").status() == 200
     expect comes_to_show(id, "connection refused")
     expect failing_since(id).starts_with(`"2027-03-01T09:11`)
