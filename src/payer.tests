@@ -60,7 +60,7 @@ data World {
   bank: BankState = :works,
   inbox: List<Mail> = [],
   bounced: Set<Int> = Set(),
-  failed_tries: List<Moment> = [],  // Since a notice was last confirmed, or the latest one bounced.
+  failed_tries: List<Moment> = [],  // Since the last delivery, reported bounce or release.
   is_cancelled: Bool = false,       // The business has asked for that, whatever it was told.
   charged_on: Date? = none,
 }
@@ -163,7 +163,7 @@ fn World.run_mailing(edit self) {
   match @relay {
     :down => return @fail_to_mail()
     :refuses => {
-      @failed_tries.clear()
+      @failed_tries.push(@now)
       return @plan.record_bounce(notice_id, @calendar(), @now)
     }
     :answers_next_day => @now += 24h
@@ -279,13 +279,14 @@ fn World.end_schedule(edit self, last_date: Date) {
 
 fn World.bounce(edit self, is_latest: Bool) {
   mail = (if is_latest { @inbox.last() } else { @inbox.first() }) else return
+  if mail.notice_id == @plan.notices.size and @stored().status != :held { @failed_tries.clear() }
   @plan.record_bounce(mail.notice_id, @calendar(), @now)
   @bounced.add(mail.notice_id)
-  if mail.notice_id == @plan.notices.size { @failed_tries.clear() }
 }
 
 fn World.set_email(edit self, is_new: Bool) {
   email = if is_new { "ann{@plan.notices.size}@example.org" } else { @plan.mandate.email }
+  if @stored().status == :held { @failed_tries.clear() }
   @plan.set_email(email, @calendar(), @now)
 }
 
@@ -313,7 +314,7 @@ fn World.step(edit self, step: Step) {
 
   if @stored().status == :cancelled { expect @charged_on is none }
 
-  shown = if @stored().status == :awaiting_notice { @failed_tries } else { [] }
+  shown = if @stored().status is :awaiting_notice | :held { @failed_tries } else { [] }
   expect @stored().mail_failing_since == shown.first()
   expect @stored().mail_error == shown.last().map(at => "failed at {at}")
 

@@ -177,6 +177,17 @@ fn keep_rules<T: Owned>(
     }
   }
 
+  // A held collection goes on showing the same failure, or none, until it's released or cancelled.
+  claim every id: Int {
+    if succeeds
+        and (old plan).collections.get(id) is some(was)
+        and was.status == :held
+        and plan.collections.get(id) is some(kept)
+        and kept.status == :held {
+      kept.mail_failing_since == was.mail_failing_since and kept.mail_error == was.mail_error
+    }
+  }
+
   // A cancelled mandate stays cancelled.
   claim if succeeds and (old plan).mandate.is_cancelled { plan.mandate.is_cancelled }
 

@@ -17,7 +17,10 @@ ENCODED = base64.b64encode(f"\0{USER}\0{PASSWORD}".encode()).decode()
 RELAY_PORT = int(os.environ["PORT"]) + 1
 SOON = datetime.datetime.now(datetime.timezone.utc).date() + datetime.timedelta(days=7)
 FAILURES = [("greeting", 421), ("EHLO", 421), ("STARTTLS", 454), ("AUTH", 454), ("AUTH", 535),
-            ("MAIL", 451), ("MAIL", 553), ("RCPT", 451), ("RCPT", 554), ("DATA", 451), ("end", 452)]
+            ("MAIL", 451), ("MAIL", 553), ("RCPT", 451), ("RCPT", 554), ("DATA", 451), ("end", 452),
+            ("MAIL", 550), ("RCPT", "550 5.7.1"), ("RCPT", "550 5.4.1"), ("end", 550)]
+REFUSALS = [("RCPT", 550), ("RCPT", 553), ("RCPT", "550 5.1.1"), ("RCPT", "554 5.2.2"),
+            ("MAIL", 552), ("DATA", "554 5.3.4"), ("end", "550 5.6.0")]
 
 subprocess.run(
     "openssl req -x509 -newkey rsa:2048 -nodes -keyout key.pem -out cert.pem -subj /CN=relay"
@@ -110,11 +113,12 @@ socketserver.ThreadingTCPServer.daemon_threads = True
 with socketserver.ThreadingTCPServer(("127.0.0.1", RELAY_PORT), Relay) as relay:
     threading.Thread(target=relay.serve_forever, daemon=True).start()
     assert try_to_mail()["status"] == "noticed"
-    for step, code in FAILURES:
+    for step, code in FAILURES + REFUSALS:
         Relay.failure = (step, code)
         shown = try_to_mail()
         reason = shown["mail_error"]
-        assert shown["status"] == "awaiting_notice", (step, shown)
+        status = "held" if (step, code) in REFUSALS else "awaiting_notice"
+        assert shown["status"] == status and shown["mail_failing_since"], (step, code, shown)
         assert str(code) in reason and len(reason) <= 200, (step, reason)
         assert not any(secret in reason for secret in (USER, PASSWORD, ENCODED)), (step, reason)
     relay.shutdown()
