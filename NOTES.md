@@ -31,7 +31,7 @@ None.
 - A collection that's requested for a weekend or a holiday falls on the next business day. A date that has passed is refused.
 - A first notice is mailed two business days before it has to be, or at once if that day has passed. A notice that corrects another, or follows one that bounced, is mailed at once.
 - A notice that the relay doesn't take is tried until it does, and the collection is deferred as the days pass. That never counts as a bounce. Tries are up to ten minutes apart, and a correction or a new address waits for the next one. After a crash, a payer may get a notice twice.
-- A run of failures to mail ends when the collection's latest notice is delivered or bounces. A new day, a revision, a new address or a restart doesn't end it. The relay's final refusal, such as 550, is a bounce, so a collection that's released from that hold starts a new run.
+- A run of failures to mail ends when the collection's latest notice is delivered or bounces. A new day, a revision, a new address or a restart doesn't end it. A refusal that holds the collection is part of the run, which then ends with the hold, even if a bounce is reported too. A refusal isn't shown if a reported bounce had already held the collection, or if its address has been replaced meanwhile.
 - A try that the relay never confirms counts as failed. One that a crash cuts short isn't shown, and nor is one that fails while the database is down. `mail_error` leaves out the relay's own words, since they may repeat the login.
 - A collection is submitted just after midnight UTC on its date, and tried all that day. From the first try it can't be revised, and a cancellation has to wait for the bank's answer, since the bank may have it.
 - If a collection's day passes without the bank getting it, it gets a new notice and is deferred, unless it has been cancelled meanwhile. It isn't charged late.

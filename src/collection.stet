@@ -32,6 +32,7 @@ pub data Collection is Row {
   cancel_requested: Bool = false,  // It was cancelled while it was `submitting`.
 
   // While the tries to mail its notice keep failing, when the first one did and why the latest did.
+  // If the relay's refusal holds it, they last as long as the hold.
   mail_failing_since: Moment? = none,
   mail_error: MailError? = none,
 
@@ -64,6 +65,10 @@ pub fn Collection.settled_at(self) -> Moment { @date.start_of_day() + 24h + sett
 // Whether no new attempt to charge it can ever begin.
 pub spec fn Collection.is_stopped(self) -> Bool {
   @status is :cancelled | :submitted or (@status == :submitting and @cancel_requested)
+}
+
+pub spec fn Collection.shows_no_failure(self) -> Bool {
+  @mail_failing_since is none and @mail_error is none
 }
 
 // Whether `notice` was delivered in time, and still describes this collection.
@@ -167,10 +172,15 @@ pub fn Collection.reschedule(
     else => false
   }
 
-  claim if @status != :awaiting_notice { @mail_failing_since is none and @mail_error is none }
+  claim @status == :awaiting_notice
+    or @shows_no_failure()
+    or (@status == :held and old @status == :held)
 
-  // A run of failures lasts until the latest notice has been delivered or has bounced.
-  if latest?.delivery != :unconfirmed { @forget_mail_failures() }
+  // A run of failures lasts until the latest notice has been delivered or has bounced, or until the
+  // end of the hold that it led to.
+  is_held = latest is some(notice) and notice.delivery == :bounced and notice.email == mandate.email
+  stays_held = is_held and @status == :held
+  if latest?.delivery != :unconfirmed and not stays_held { @forget_mail_failures() }
 
   today = time.date(now)
   if latest is some(notice) and notice.date >= today and @is_covered_by(notice, mandate, calendar) {
@@ -181,7 +191,7 @@ pub fn Collection.reschedule(
   }
 
   @date = calendar.first_allowed(@requested_date, today, mandate.notice_days)
-  if latest is some(notice) and notice.delivery == :bounced and notice.email == mandate.email {
+  if is_held {
     @status = :held
     @due_at = none
     return

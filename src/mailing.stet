@@ -30,7 +30,9 @@ fn begin(edit tx: Tx, due: Due, _was_cut_short: Bool) -> Letter? {
   })
 }
 
-type Outcome = accepted(notice_id: Int, at: Moment) | refused(notice_id: Int)
+type Outcome =
+  | accepted(notice_id: Int, at: Moment)
+  | refused(notice_id: Int, reason: MailError, at: Moment)
 
 // Fails if another try may do better.
 fn send(letter: Letter) -> Outcome {
@@ -43,15 +45,15 @@ fn send(letter: Letter) -> Outcome {
       and after Mailroom.send returned :accepted { Clock.now returned at }
   }
 
-  claim if succeeds and result is :refused(notice_id) {
-    notice_id == letter.notice_id and Mailroom.send returned :refused
+  claim if succeeds and result is :refused(notice_id, _, _) {
+    notice_id == letter.notice_id and Mailroom.send returned :refused(_)
   }
 
   claim if fails { save_failure(id: letter.notice.collection_id) called }
 
   failure = match Mailroom.send(letter) {
     :accepted => return :accepted(letter.notice_id, Clock.now())
-    :refused => return :refused(letter.notice_id)
+    :refused(e) => return :refused(letter.notice_id, describe(e), Clock.now())
     :failed(e) => e
     :timed_out | :canceled | :malformed => error.unavailable("the relay didn't confirm a notice")
   }
@@ -85,13 +87,19 @@ fn save(edit tx: Tx, found: Due?, outcome: Outcome) {
     outcome == :accepted(notice_id, sent_at)
   }
 
-  claim before Plan.record_bounce(_, notice_id, _, _) { outcome == :refused(notice_id) }
+  claim before Plan.record_refusal(_, notice_id, reason, at, _, _) {
+    outcome == :refused(notice_id, reason, at)
+  }
+
+  claim before Plan.record_bounce(_, notice_id, _, _) {
+    outcome is :refused(refused_id, _, _) and refused_id == notice_id
+  }
 
   due = found else panic("collections are never deleted")
   match outcome {
     :accepted(notice_id, at) => store.record_delivery(edit tx, due, notice_id, at)
-    :refused(notice_id) => store.update_due(edit tx, due, (plan, calendar, now) => {
-      plan.record_bounce(notice_id, calendar, now)
+    :refused(notice_id, reason, at) => store.update_due(edit tx, due, (plan, calendar, now) => {
+      plan.record_refusal(notice_id, reason, at, calendar, now)
     })
   }
 }

@@ -10,7 +10,7 @@ import ./plan { Letter }
 
 // After `:failed`, another try may do better. The relay's client has its own time limits.
 pub port Mailroom {
-  send(letter: Letter) keeps within forever -> accepted | refused | failed(error.Error)
+  send(letter: Letter) keeps within forever -> accepted | refused(error.Error) | failed(error.Error)
 }
 
 pub type SmtpMailroom { relay: mail.Relay, sender: smtp.Mailbox }
@@ -28,14 +28,14 @@ pub fn from_settings() -> SmtpMailroom {
 pub SmtpMailroom is Mailroom {
   fn send(self, letter: Letter) -> Mailroom.send {
     claim if result is :accepted { mail.try_send_smtp returned :done(_) }
-    claim if result is :refused { mail.try_send_smtp returned :give_up(_, _) }
+    claim if result is :refused(_) { mail.try_send_smtp returned :give_up(_, _) }
 
     verdict = mail.try_send_smtp(
       @relay,
       mail_key(letter.notice_id, letter.notice),
       compose(@sender, letter),
     )
-    if verdict is :give_up(_, _) { return :refused }
+    if verdict is :give_up(e, _) { return :refused(e) }
     jobs.require_sent(verdict) catch e { return :failed(e) }
     :accepted
   }

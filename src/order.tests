@@ -214,7 +214,7 @@ test "a debit stays in doubt for as long as the bank can't say whether it has it
 
 test "a notice that the mailroom refuses announces nothing" {
   with_server(() => {
-    Mailroom.send.answer_next(:refused)
+    Mailroom.send.answer_next(:refused(error.other("no such address")))
     id = add_collection(add_mandate(), 10_000, 4)
     pass_days(1, 5)
     expect reaches(id, "held", 4) and Bank.submit never called

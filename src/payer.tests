@@ -164,7 +164,7 @@ fn World.run_mailing(edit self) {
     :down => return @fail_to_mail()
     :refuses => {
       @failed_tries.push(@now)
-      return @plan.record_bounce(notice_id, @calendar(), @now)
+      return @plan.record_refusal(notice_id, "failed at {@now}", @now, @calendar(), @now)
     }
     :answers_next_day => @now += 24h
     :works | :loses_replies => {}

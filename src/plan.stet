@@ -68,8 +68,7 @@ pub spec fn Plan.failing_since(self, id: Int) -> Moment? {
 
 pub spec fn Plan.has_no_stale_failure(self, id: Int) -> Bool {
   shown = @collections.get(id) else return true
-  shown.status == :awaiting_notice
-    or (shown.mail_failing_since is none and shown.mail_error is none)
+  shown.status is :awaiting_notice | :held or shown.shows_no_failure()
 }
 
 // Fits every schedule and open collection to these holidays. A notice that they leave too short, or
@@ -240,9 +239,20 @@ pub fn Plan.cancel_mandate(edit self) {
 // address releases them too, as when a full mailbox has been emptied.
 pub fn Plan.set_email(edit self, take email: Email, calendar: Calendar, now: Moment) {
   claim @mandate.email == old email and every _, left in @collections { left.status != :held }
+  claim every id, left in @collections {
+    if (old self).collections.get(id)?.status == :held { left.shows_no_failure() }
+  }
 
   @mandate.email = email
   for _, edit waiting in @collections {
+    invariant every id: Int {
+      if not _rest.has(id) and (old self).collections.get(id)?.status == :held {
+        @collections.get(id) is some(left) and left.notice_id is none and left.shows_no_failure()
+      } else {
+        @collections.get(id) == (old self).collections.get(id)
+      }
+    }
+
     if waiting.status != :held { continue }
     waiting.notice_id = none
     waiting.reschedule(none, has_had_notice: true, @mandate, calendar, now)
@@ -506,8 +516,11 @@ spec fn is_shifted(
     and kept.payment_date() == date
     and kept.status.is_open
     and (kept.status == :held or kept.due_at is not none)
-    and (kept.status == :awaiting_notice
-      or (kept.mail_failing_since is none and kept.mail_error is none))
+    and if was.status == :held and kept.status == :held {
+      kept.mail_failing_since == was.mail_failing_since and kept.mail_error == was.mail_error
+    } else {
+      kept.status == :awaiting_notice or kept.shows_no_failure()
+    }
     and (not is_unconfirmed or kept.mail_failing_since == was.mail_failing_since)
 }
 
@@ -861,11 +874,50 @@ pub fn Plan.record_mail_failure(
 pub fn Plan.record_bounce(edit self, notice_id: Int, calendar: Calendar, now: Moment) {
   claim succeeds == (old self).has_notice(notice_id)
   claim if succeeds { @notices.get(notice_id)?.delivery == :bounced }
+  claim every id, left in @collections {
+    if left.status == :held and (old self).collections.get(id)?.status != :held {
+      left.shows_no_failure()
+    }
+  }
 
   edit sent = @notices.get(notice_id) else fail error.not_found()
   sent.delivery = :bounced
   id = sent.collection_id
   @reschedule(id, calendar, now)
+}
+
+// The relay's final refusal is a bounce, except that a collection that it holds shows why.
+pub fn Plan.record_refusal(
+  edit self,
+  notice_id: Int,
+  reason: MailError,
+  refused_at: Moment,
+  calendar: Calendar,
+  now: Moment,
+) {
+  claim succeeds == (old self).has_notice(notice_id)
+  claim if succeeds { @notices.get(notice_id)?.delivery == :bounced }
+  claim every id, left in @collections {
+    if left.status == :held
+        and (old self).collections.get(id) is some(was)
+        and was.status != :held {
+      left.mail_error == reason
+        and left.mail_failing_since == (was.mail_failing_since else refused_at)
+    }
+  }
+
+  claim every id, left in @collections {
+    (old self).collections.get(id) is some(was) and left.notice_id == was.notice_id
+  }
+
+  id = (@notices.get(notice_id) else fail error.not_found()).collection_id
+  was = @collection(id)
+  @record_bounce(notice_id, calendar, now)
+  edit found = @collections[id]
+  if found.status == :held and was.status != :held {
+    found.mail_failing_since = was.mail_failing_since else refused_at
+    found.mail_error = reason
+  }
 }
 
 // ## Submission

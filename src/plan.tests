@@ -118,6 +118,21 @@ test "a bounce that overtakes the relay's answer still holds the collection" {
   expect plan.stands(:held, 4) and plan.begin_submission(1, weekdays(), morning(4)) is none
 }
 
+test "a refusal that isn't what holds the collection isn't shown" {
+  var plan = anns_plan(10_000, 4)
+  notice_id = plan.draft(morning(1))
+  has_bounced = each(true, false)
+  if has_bounced {
+    plan.record_bounce(notice_id, weekdays(), morning(1))
+  } else {
+    plan.set_email("ann@example.org", weekdays(), morning(1))
+  }
+
+  plan.record_refusal(notice_id, "550", morning(1), weekdays(), morning(1))
+  expect plan.stands(if has_bounced { :held } else { :awaiting_notice }, 4)
+  expect plan.collection(1).mail_error is none and plan.collection(1).mail_failing_since is none
+}
+
 test "a bounce from an address that's been replaced leads straight to a new notice" {
   var plan = anns_plan(10_000, 4)
   plan.notify(1)

@@ -162,7 +162,7 @@ fn keep_rules<T: Owned>(
     }
   }
 
-  // Only a collection that's awaiting its notice shows a failure to mail it.
+  // Only a collection that's awaiting its notice, or is held, shows a failure to mail it.
   claim every id: Int {
     if succeeds and (old plan).has_no_stale_failure(id) { plan.has_no_stale_failure(id) }
   }
