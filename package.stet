@@ -10,3 +10,4 @@ limits src/main.stet
   only src/submitting may use src/bank.Bank.submit, src/store.end_submission
   only src/store may use server/tables
   only src/store may use db.unchecked
+  only src/listing may use owned.Wanted.page

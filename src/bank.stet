@@ -4,9 +4,9 @@ import sql { Row }
 import time { Date }
 import server/db { Page }
 import server/http
-import server/owned
 import server/verbs { Verbs }
 import ./access { Business }
+import ./listing { Paging }
 import ./plan { Debit }
 
 // A bank takes a debit only on its date, and only once for each collection. So `submit` is safe to
@@ -60,7 +60,7 @@ data DebitView is Json, Row {
   received_at: Moment,
 }
 
-fn list_debits(_: Business, paging: owned.Wanted<100>) -> Page<DebitView> {
+fn list_debits(_: Business, paging: Paging, request: http.Request) -> Page<DebitView> {
   rows: sql.Rows<DebitView> = "select * from bank_debit"
-  db.page<DebitView>(rows, "collection_id", paging.page())
+  db.page<DebitView>(rows, "collection_id", listing.page(request, paging))
 }

@@ -6,11 +6,11 @@ import sql { Row }
 import time { Date }
 import server/db { Page, Tx }
 import server/http { Created }
-import server/owned
 import server/row_ids { Id }
 import server/verbs { Verbs }
 import ./access { Business }
 import ./collection { Status }
+import ./listing { Paging }
 import ./mandate { Cents }
 import ./notice { Delivery }
 import ./store { Collections }
@@ -55,34 +55,35 @@ fn add(_: Business, edit tx: Tx, mandate_id: Int, new: NewCollection) -> Created
   Created(view(edit tx, maps.last_key(saved.collections)))
 }
 
+// A Bool would take other words too.
+type TrueOrFalse = Text where it is "true" | "false", "must be true or false"
+
 data Filter is http.Query {
   mandate_id: Int? = none,
   schedule_id: Int? = none,
   status: Status? = none,
+  mail_failing: TrueOrFalse? = none,
 }
 
-// A Bool would take other words too, and a field of Filter would take an empty value.
-type TrueOrFalse = Text where it is "true" | "false", "must be true or false"
-data MailFilter { mail_failing: TrueOrFalse? = none }
-MailFilter is http.Query { null_is_none = false }
+const filter_names: [Str] = ["mandate_id", "schedule_id", "status", "mail_failing"]
 
 fn list(
   _: Business,
   filter: Filter,
-  mail: MailFilter,
-  paging: owned.Wanted<100>,
+  paging: Paging,
+  request: http.Request,
 ) -> Page<CollectionView> {
   var rows = store.collections()
   if filter.mandate_id is some(mandate_id) { rows = rows.where("mandate_id = {mandate_id}") }
   if filter.schedule_id is some(schedule_id) { rows = rows.where("schedule_id = {schedule_id}") }
   if filter.status is some(status) { rows = rows.where("status = {status}") }
-  if mail.mail_failing is some(wanted) {
+  if filter.mail_failing is some(wanted) {
     rows = rows.where(
       if wanted == "true" { "mail_failing_since is not null" } else { "mail_failing_since is null" }
     )
   }
 
-  db.page<CollectionView>(rows, "id", paging.page())
+  db.page<CollectionView>(rows, "id", listing.page(request, paging, filter_names))
 }
 
 fn show(_: Business, edit tx: Tx, id: Int) -> CollectionView { view(edit tx, id) }
@@ -125,12 +126,18 @@ data NoticeView is Row {
 
 NoticeView is Json { writes_null = true }
 
-fn list_notices(_: Business, edit tx: Tx, id: Int, paging: owned.Wanted<100>) -> Page<NoticeView> {
+fn list_notices(
+  _: Business,
+  edit tx: Tx,
+  id: Int,
+  paging: Paging,
+  request: http.Request,
+) -> Page<NoticeView> {
   found = view(edit tx, id)
   tx.page<NoticeView>(
     store.notices().where("collection_id = {found.id.value}"),
     "id",
-    paging.page(),
+    listing.page(request, paging),
   )
 }
 

@@ -212,7 +212,8 @@ test "the filter takes only true or false, and combines with the others and with
     expect listed("mail_failing=true&mandate_id={ann}") == [first, second]
     expect listed("mail_failing=true&status=noticed").is_empty()
     expect listed("mail_failing=false&status=awaiting_notice") == [later]
-    expect listed("mail_failing=false&status=") == [noticed, later]
+    expect listed("mail_failing=false") == [noticed, later]
+    expect business().get("/collections?mail_failing=false&status=").status() == 400
 
     next = business().get("/collections?mail_failing=true&limit=1").text_at("next")
     expect listed("mail_failing=true&after={next}") == [second, others]

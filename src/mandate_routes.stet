@@ -4,10 +4,10 @@ import json { Json }
 import sql { Row }
 import server/db { Page, Tx }
 import server/http { Created }
-import server/owned
 import server/row_ids { Id }
 import server/verbs { Verbs }
 import ./access { Business }
+import ./listing { Paging }
 import ./mandate { Email, Mandate, NewCurrency, NewPayerName, NoticeDays, Percent }
 import ./store { Mandates }
 
@@ -54,8 +54,8 @@ fn add(_: Business, edit tx: Tx, take new: NewMandate) -> Created<MandateView> {
   Created(view(edit tx, id))
 }
 
-fn list(_: Business, paging: owned.Wanted<100>) -> Page<MandateView> {
-  db.page<MandateView>(store.mandates(), "id", paging.page())
+fn list(_: Business, paging: Paging, request: http.Request) -> Page<MandateView> {
+  db.page<MandateView>(store.mandates(), "id", listing.page(request, paging))
 }
 
 fn show(_: Business, edit tx: Tx, id: Int) -> MandateView { view(edit tx, id) }

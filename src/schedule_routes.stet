@@ -5,10 +5,10 @@ import sql { Row }
 import time { Date }
 import server/db { Page, Tx }
 import server/http { Created }
-import server/owned
 import server/row_ids { Id }
 import server/verbs { Verbs }
 import ./access { Business }
+import ./listing { Paging }
 import ./plan { max_collections }
 import ./schedule { Day, Interval, Price, Terms }
 import ./store { Schedules }
@@ -58,10 +58,10 @@ fn add(_: Business, edit tx: Tx, mandate_id: Int, terms: Terms) -> Created<Sched
 
 data Filter is http.Query { mandate_id: Int? = none }
 
-fn list(_: Business, filter: Filter, paging: owned.Wanted<100>) -> Page<ScheduleView> {
+fn list(_: Business, filter: Filter, paging: Paging, request: http.Request) -> Page<ScheduleView> {
   var rows = views()
   if filter.mandate_id is some(mandate_id) { rows = rows.where("mandate_id = {mandate_id}") }
-  db.page<ScheduleView>(rows, "id", paging.page())
+  db.page<ScheduleView>(rows, "id", listing.page(request, paging, filters: ["mandate_id"]))
 }
 
 fn show(_: Business, edit tx: Tx, id: Int) -> ScheduleView { view(edit tx, id) }

@@ -1,4 +1,3 @@
-// What every list does with its query string.
 import keys
 import server/scenarios { served_routes }
 import ./steps {
