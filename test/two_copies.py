@@ -14,6 +14,8 @@ PORTS = [int(os.environ["PORT"]), int(os.environ["PORT"]) + 1]
 MAX_COLLECTIONS = 2000
 MAX_SCHEDULES = 20
 TODAY = datetime.datetime.now(datetime.timezone.utc).date()
+# Both copies save these as they start.
+HOLIDAYS = ",".join(f"{year:04}-12-25" for year in range(9999))
 MANDATE = {"payer_name": "é" * 140, "email": "ann@example.com", "currency": "EUR",
            "notice_days": 365, "tolerance_percent": 100}
 
@@ -168,7 +170,7 @@ def days_change_on_both_copies(pool):
 
 
 def start(port):
-    settings = {"PORT": str(port), "API_TOKEN": TOKEN, "SMTP": "log",
+    settings = {"PORT": str(port), "API_TOKEN": TOKEN, "SMTP": "log", "HOLIDAYS": HOLIDAYS,
                 "CREDITOR_NAME": "Acme Water", "MAIL_FROM": "billing@acme.example"}
     with open(f"{port}.log", "w") as log:
         return subprocess.Popen([os.environ["PROGRAM"]], env={**os.environ, **settings},
