@@ -201,6 +201,8 @@ pub fn Schedule.set_day(edit self, day: Day) {
 
   @day = day
   @next_date = @next_date.map(next => @date_for(next))
+
+  // The first shows that none is removed, and the second that none is added.
   proof any_day_keeps_payments(old self, self)
   proof any_day_keeps_payments(self, old self)
 }
