@@ -101,6 +101,8 @@ test "a bad day is refused, and so is a schedule that has none or whose mandate 
     expect set_day(add_schedule("month_end", "2027-03-31"), 31).status() == 409
     expect set_day(99, 20).status() == 404
 
+    // The weekly schedule's first notice mustn't go out between the two lists.
+    pass_days("2027-03-01", "2027-03-01")
     (schedule, collections) = (business().get("/schedules/{id}"), business().get("/collections"))
     same = set_day(id, 15)
     expect same.status() == 200 and same.body == schedule.body
