@@ -69,8 +69,8 @@ fn main_with_fakes() -> u8 {
   {
     setup = main.read_setup()
     with Db = main.open_database() { main.serve(setup) }
-  } catch _ {
-    return 1
+  } catch e {
+    return if e is error.Error(failure) { failure.exit_code() } else { 1 }
   }
 
   0
