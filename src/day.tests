@@ -77,6 +77,15 @@ test "payments keep their months, and the very first keeps its date" {
   })
 }
 
+test "an earlier day can put two months' debits on one business day" {
+  with_server(() => {
+    id = add_schedule("month", "2027-07-31")
+    expect set_day(id, 1).status() == 200
+    pass_days("2027-06-20", "2027-08-03")
+    expect debits() == ["10000 2027-08-02", "10000 2027-08-02"]
+  })
+}
+
 test "a payment has the price for its new date" {
   with_server(() => {
     id = add_schedule("month", "2027-03-15")
@@ -287,6 +296,18 @@ test "a collection keeps its new price when a change of day puts it before that 
     expect set_price(id, 12_000, "2027-04-10").status() == 200 and set_day(id, 5).status() == 200
     pass_days("2027-03-20", "2027-05-05")
     expect debits() == ["10000 2027-03-15", "12000 2027-04-05", "12000 2027-05-05"]
+  })
+}
+
+test "a collection that the business has moved keeps its payment's date through a change of day" {
+  with_server(() => {
+    id = add_schedule("month", "2027-03-15")
+    pass_days("2027-03-01", "2027-03-20")
+    expect move(2, "2027-04-20") == 200 and set_day(id, 28).status() == 200
+    expect set_price(id, 5_000, "2027-04-16").status() == 200
+    expect end_schedule(id, "2027-04-16").status() == 200
+    pass_days("2027-03-20", "2027-05-31")
+    expect debits() == ["10000 2027-03-15", "10000 2027-04-20"]
   })
 }
 

@@ -110,6 +110,19 @@ test "a holiday that's taken off the list in time is a day of notice" {
   })
 }
 
+test "a holiday that's taken off the list on its own day is a day of notice" {
+  with_server(() => {
+    ann = add_mandate()
+    restart([29], 26)
+    terms = `{"amount_cents":10000,"requested_date":"2027-04-01"}`
+    id = business().post("/mandates/{ann}/collections", terms).int_at("id")
+    pass_days("2027-03-26", "2027-03-29")
+    restart([29], 30)
+    pass_days("2027-03-30", "2027-04-05")
+    expect notice_days(id) == "03-26" and debits() == ["10000 2027-04-01"]
+  })
+}
+
 test "through any two restarts, the days of notice are those that weren't holidays as they passed" {
   set_time_limit(5m)
   first = each(2, 3, 4)

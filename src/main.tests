@@ -12,7 +12,7 @@ import ./samples { march }
 import ./steps {
   test_keys, with_server, business, anns_mandate, bos_mandate, add_mandate, terms, add_collection,
   revise, bounce, set_email, cancel, state, reaches, go_to, go_to_moment, subjects, debits,
-  noticed_collection, is_cancel_requested, with_old_rows,
+  noticed_collection, is_cancel_requested, with_old_rows, notice_days, pass_days,
 }
 
 with scenarios
@@ -460,6 +460,28 @@ test "cancelling a mandate cancels what it has left, and takes no more" {
     expect business().post("/mandates/{ann}/collections", terms(5, 31)).status() == 409
     go_to(5)
     expect reaches(kept, "submitted", 5) and debits() == ["1 2027-03-04", "4 2027-03-05"]
+  })
+}
+
+test "a payer isn't mailed about a new address or a cancellation" {
+  with_server(() => {
+    (kept, cancelled) = (noticed_collection(8), add_collection(1, 10_000, 8))
+    expect reaches(cancelled, "noticed", 8)
+    since = checkpoint()
+    expect set_email(1, "ann@example.org").status() == 200 and cancel(cancelled).status() == 200
+    pass_days("2027-03-01", "2027-03-09")
+    expect subjects(since).is_empty()
+    expect state(kept) == "submitted 2027-03-08" and debits() == ["10000 2027-03-08"]
+  })
+}
+
+test "one day's notice can go out just before midnight, for a debit just after it" {
+  with_server(() => {
+    ann = add_mandate(anns_mandate.replace(":3,", ":1,"))
+    go_to_moment(march(2).start_of_day() - 1m)
+    id = add_collection(ann, 10_000, 1)
+    expect reaches(id, "noticed", 2) and notice_days(id) == "03-01" and debits().is_empty()
+    expect reaches(id, "submitted", 2, 70s) and debits() == ["10000 2027-03-02"]
   })
 }
 

@@ -400,6 +400,22 @@ test "a new price leaves a collection that the bank has, or may have, as it is" 
   })
 }
 
+test "a collection that was in doubt keeps its price, though the bank turns out to lack it" {
+  with_server(() => {
+    id = add_schedule("month", "2027-03-04")
+    expect reaches(1, "noticed", 4)
+    Bank.is_down = true
+    pass_days(4, 4)
+    expect reaches(1, "submitting", 4) and set_price(id, 5_000, "2027-03-04").status() == 200
+    go_to(5)
+    Bank.is_down = false
+    expect reaches(1, "noticed", 10, 2m) and Mailroom.send.calls.size == 2
+    go_to(10)
+    expect reaches(1, "submitted", 10) and Bank.taken == Map.of_pairs([(1, 10_000)])
+    expect payments(id, "amount_cents") == "10000 5000"
+  })
+}
+
 test "an end while the bank is down stops that day's debit, and every later one" {
   with_server(() => {
     id = add_schedule("week", "2027-03-04")

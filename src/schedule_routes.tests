@@ -152,6 +152,17 @@ test "a new price replaces the earlier changes from its date on" {
   })
 }
 
+test "a price is listed even if it repeats the one before, or begins after the end" {
+  with_server(() => {
+    id = add_schedule("month", "2027-03-15", "2027-05-15")
+    expect set_price(id, 10_000, "2027-04-01").status() == 200
+    expect set_price(id, 12_000, "2027-06-01").json_at("amounts")
+      == `[{"from_date":"2027-03-15","amount_cents":10000},{"from_date":"2027-04-01","amount_cents":10000},{"from_date":"2027-06-01","amount_cents":12000}]`
+    pass_days("2027-03-01", "2027-06-16")
+    expect debits() == ["10000 2027-03-15", "10000 2027-04-15", "10000 2027-05-17"]
+  })
+}
+
 test "a price from before the first date counts from the first date" {
   with_server(() => {
     id = add_schedule("month", "2027-03-15")
