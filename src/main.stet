@@ -22,7 +22,7 @@ import ./scheduling
 import ./store
 import ./submitting
 
-// So the rules that are proved in store.stet cover every change to a plan.
+// So the rules that are proved in store/rules.stet cover every change to a plan.
 claim never uses Db.write except [
   store.update,
   store.update_due,
