@@ -18,9 +18,14 @@ pub data Schedule is Row {
   first_date: Date,
   every: Interval,
   day: Day?,  // The day of the month for every payment but the first.
+
+  // The end has two parts, since a change of day mustn't add or remove a payment. No payment is
+  // dated after `last_date`, and none is left in a month after `last_month`. So if payments are on
+  // the 15th, an end on June 10 makes May the last month, and June gets none if the day becomes the
+  // 5th. An end on June 20 keeps June's, which falls on June 20 if the day becomes the 28th.
   last_date: Date?,
-  // An end has removed the later months' payments, whatever `day` becomes.
-  last_month: Int? = none,
+  last_month: Int? = none,  // As `year * 12 + month`. It's none unless there's a `day` and an end.
+
   amounts: json.AsText<List<Price>>,  // In date order, beginning at `first_date`.
   next_date: Date?,  // The first payment that has no collection yet, if any is left.
   due_at: Moment? = none,  // When that payment gets its collection, unless the mandate is full.
@@ -63,7 +68,13 @@ pub fn Schedule.new(terms: Terms) -> Schedule {
 
 fn month_of(date: Date) -> Int { date.year * 12 + date.month }
 
-fn is_month_end(date: Date) -> Bool { date == date.with_day(31) }
+// `with_day` stops at the last day of a month that's too short.
+fn end_of_month(date: Date) -> Date { date.with_day(31) }
+
+fn is_month_end(date: Date) -> Bool { date == end_of_month(date) }
+
+// ## Spec functions
+// They say which payments a schedule has, and share nothing with the code below, which they check.
 
 // Whether a payment is scheduled for that date.
 pub spec fn Schedule.has_payment(self, date: Date) -> Bool {
@@ -123,9 +134,13 @@ pub spec fn Schedule.has_passed(self, date: Date) -> Bool {
   @next_date is not some(next) or (date < next and not @is_same_payment(date, next))
 }
 
+// ## The payments' dates
+
 // Returns the date of the payment that follows the one on `date`, or none if that's the last.
 pub fn Schedule.date_after(self, date: Date) -> Date? {
-  claim if result is some(next) { next > date and not @ends_before(next) }
+  claim if result is some(next) {
+    next > date and (@last_date is not some(last) or next <= last)
+  }
 
   // It's a payment, and none is skipped.
   claim if @has_payment(date) and result is some(next) { @has_payment(next) }
@@ -137,43 +152,48 @@ pub fn Schedule.date_after(self, date: Date) -> Date? {
 
   next = match @every {
     :week => try date.plus_days(7)
-    :month | :month_end => @same_month_as(try date.plus_months(1))
-    :quarter => @same_month_as(try date.plus_months(3))
-    :year => @same_month_as(try date.plus_months(12))
+    :month => try date.plus_months(1)
+    :quarter => try date.plus_months(3)
+    :year => try date.plus_months(12)
+    :month_end => end_of_month(try date.plus_months(1))
   }
 
-  if @leaves_out(next) { none } else { @no_later_than_end(next) }
+  if @end_removes(next) { return none }
+  if @day is none { next } else { @date_in_month(next) }
 }
 
-// The schedule's day in that date's month, whatever its end, unless the schedule is weekly.
-fn Schedule.same_month_as(self, date: Date) -> Date {
-  if month_of(date) == month_of(@first_date) { @first_date } else { date.with_day(@day else 31) }
+// The date that a schedule with a day now gives the payment of that date's month. That's its day,
+// or `first_date` for the very first payment, but never later than `last_date`.
+pub fn Schedule.date_in_month(self, date: Date) -> Date {
+  day = @day else panic("a `week` or `month_end` schedule has no day")
+  on_day = if month_of(date) == month_of(@first_date) { @first_date } else { date.with_day(day) }
+  min(on_day, @last_date else on_day)
 }
 
-fn Schedule.no_later_than_end(self, date: Date) -> Date { min(date, @last_date else date) }
+// ## The end
 
-// The date that the schedule now gives the payment of that date's month.
-pub fn Schedule.date_for(self, date: Date) -> Date { @no_later_than_end(@same_month_as(date)) }
-
-pub fn Schedule.ends_before(self, date: Date) -> Bool { @last_date is some(last) and last < date }
-
-// Whether an end has removed the payment that would fall on that date. If the schedule has a day,
-// that goes by the month alone, so that a change of day can't alter it.
-fn Schedule.leaves_out(self, date: Date) -> Bool {
-  @ends_before(if @day is none { date } else { date.with_day(1) })
-    or (@last_month is some(month) and month < month_of(date))
+// Whether the end removes the payment that would fall on that date. If the schedule has a day, that
+// goes by the month alone.
+fn Schedule.end_removes(self, date: Date) -> Bool {
+  if @last_month is some(month) and month_of(date) > month { return true }
+  last = @last_date else return false
+  if @day is none { date > last } else { month_of(date) > month_of(last) }
 }
 
+// Sets both parts of the end. A month that an earlier end has removed stays removed.
 pub fn Schedule.set_end(edit self, last_date: Date) {
   // This comes first, since the old end may be that month's payment's date.
   if @day is not none {
-    month = month_of(last_date) - if @date_for(last_date) > last_date { 1 } else { 0 }
+    keeps_its_month = @date_in_month(last_date) <= last_date
+    month = if keeps_its_month { month_of(last_date) } else { month_of(last_date) - 1 }
     @last_month = min(month, @last_month else month)
   }
 
   @last_date = last_date
   if @next_date is some(date) and date > last_date { @stop() }
 }
+
+// ## A change of day
 
 proof fn any_day_keeps_payments(was: Schedule, kept: Schedule) {
   require was.day is not none and kept.day is not none
@@ -183,7 +203,8 @@ proof fn any_day_keeps_payments(was: Schedule, kept: Schedule) {
 
   prove every date: Date {
     if was.has_payment(date) {
-      kept.has_payment(kept.date_for(date)) and kept.is_same_payment(date, kept.date_for(date))
+      kept.has_payment(kept.date_in_month(date))
+        and kept.is_same_payment(date, kept.date_in_month(date))
     }
   }
 }
@@ -200,12 +221,14 @@ pub fn Schedule.set_day(edit self, day: Day) {
   }
 
   @day = day
-  @next_date = @next_date.map(next => @date_for(next))
+  @next_date = @next_date.map(next => @date_in_month(next))
 
   // The first shows that none is removed, and the second that none is added.
   proof any_day_keeps_payments(old self, self)
   proof any_day_keeps_payments(self, old self)
 }
+
+// ## Prices
 
 // The amount of the last entry in `amounts` that has begun by that date.
 pub spec fn Schedule.price_on(self, date: Date) -> Cents? {
@@ -253,6 +276,8 @@ pub fn Schedule.set_amount(edit self, amount_cents: Cents, from_date: Date) {
   @amounts.value.retain(price => price.from_date < from)
   @amounts.value.push(Price { from_date: from, amount_cents })
 }
+
+// ## When a payment gets its collection
 
 // A payment gets its collection this long before its first notice is due.
 const lead_time = 24h * 30

@@ -158,7 +158,7 @@ fn Plan.shift_collections(edit self, id: Int, calendar: Calendar, now: Moment) {
         and made.scheduled_date is some(scheduled)
         and made.status.is_open
         and made.requested_date == (made.shifted_date else scheduled) {
-      date = recurring.date_for(scheduled)
+      date = recurring.date_in_month(scheduled)
       if date == made.requested_date or date < time.date(now) { continue }
       shift(edit made, made_id, date, @notices, @mandate, calendar, now)
     }
@@ -288,7 +288,7 @@ pub fn Plan.end_schedule(edit self, id: Int, last_date: Date) {
   }
 
   edit found = @schedules.get(id) else fail error.not_found()
-  if found.ends_before(last_date) {
+  if found.last_date is some(last) and last < last_date {
     fail error.conflict("That schedule already ends earlier.", code: "ends_earlier")
   }
 
