@@ -125,12 +125,14 @@ pub spec fn Schedule.has_payments_of(self, other: Schedule) -> Bool {
   }
 }
 
-pub spec fn Schedule.is_on_track(self) -> Bool {
+// Whether `next_date` is one of its payments' dates, or is none.
+pub spec fn Schedule.next_date_is_a_payment(self) -> Bool {
   @next_date is not some(next) or @has_payment(next)
 }
 
-// Whether the payment on that date has had its turn, so that it will never get another collection.
-pub spec fn Schedule.has_passed(self, date: Date) -> Bool {
+// Whether `next_date` has gone beyond the payment on that date, which will then never get another
+// collection. That's usually weeks before the date itself.
+pub spec fn Schedule.is_done_with(self, date: Date) -> Bool {
   @next_date is not some(next) or (date < next and not @is_same_payment(date, next))
 }
 
@@ -212,12 +214,12 @@ proof fn any_day_keeps_payments(was: Schedule, kept: Schedule) {
 // Schedules the payments that have no collection yet for another day of their months.
 pub fn Schedule.set_day(edit self, day: Day) {
   require @day is not none
-  claim if (old self).is_on_track() { @is_on_track() }
+  claim if (old self).next_date_is_a_payment() { @next_date_is_a_payment() }
 
   // No payment is added or removed, and the same ones are still to come.
   claim @has_payments_of(old self) and (old self).has_payments_of(self)
   claim every date: Date {
-    if (old self).is_on_track() { @has_passed(date) == (old self).has_passed(date) }
+    if (old self).next_date_is_a_payment() { @is_done_with(date) == (old self).is_done_with(date) }
   }
 
   @day = day

@@ -205,11 +205,11 @@ pub fn Plan.set_day(edit self, id: Int, day: Day, calendar: Calendar, now: Momen
   claim every date: Date {
     if succeeds
         and (old self).schedules.get(id) is some(was)
-        and was.is_on_track()
-        and not was.has_passed(date)
+        and was.next_date_is_a_payment()
+        and not was.is_done_with(date)
         and @schedules.get(id) is some(left)
         and left.has_payment(date)
-        and left.has_passed(date) {
+        and left.is_done_with(date) {
       any other: Int { @is_for_payment(other, id, date) }
     }
   }

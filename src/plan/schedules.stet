@@ -34,7 +34,8 @@ spec fn has_made(
 ) -> Bool {
   after.size <= max(before.size, 2_000)
     and (left.next_date is not some(next)
-      or (not was.has_passed(next) and (not was.is_on_track() or was.has_payment(next))))
+      or (not was.is_done_with(next)
+        and (not was.next_date_is_a_payment() or was.has_payment(next))))
     and (every key: Int {
       if before.has(key) { after.get(key) == before.get(key) }
     })
@@ -44,9 +45,9 @@ spec fn has_made(
           and made.scheduled_date == made.requested_date
           and made.payment_date() == made.requested_date
           and was.price_on(made.requested_date) == made.amount_cents
-          and (not was.is_on_track() or was.has_payment(made.requested_date))
-          and not was.has_passed(made.requested_date)
-          and left.has_passed(made.requested_date)
+          and (not was.next_date_is_a_payment() or was.has_payment(made.requested_date))
+          and not was.is_done_with(made.requested_date)
+          and left.is_done_with(made.requested_date)
           and made.status == :awaiting_notice
           and made.due_at is not none
           and made.notice_id is none
@@ -65,10 +66,10 @@ spec fn has_made(
       }
     })
     and every date: Date {
-      if was.is_on_track()
+      if was.next_date_is_a_payment()
           and was.has_payment(date)
-          and not was.has_passed(date)
-          and left.has_passed(date) {
+          and not was.is_done_with(date)
+          and left.is_done_with(date) {
         any key: Int {
           not before.has(key) and after.get(key) is some(made) and made.scheduled_date == date
         }

@@ -52,13 +52,13 @@ pub spec fn Plan.is_for_payment(self, id: Int, schedule_id: Int, date: Date) -> 
     and made.scheduled_date == date
 }
 
-// Whether a collection's payment won't get another.
-pub spec fn Plan.follows_its_schedule(self, id: Int) -> Bool {
+// Whether a collection's schedule, if it has one, is done with its payment.
+pub spec fn Plan.wont_be_made_again(self, id: Int) -> Bool {
   made = @collections.get(id) else return true
   schedule_id = made.schedule_id else return true
   @schedules.get(schedule_id) is some(recurring)
     and made.scheduled_date is some(date)
-    and recurring.has_passed(date)
+    and recurring.is_done_with(date)
 }
 
 // Whether a collection may still be charged, though its payment is dated after its schedule's end.
@@ -73,12 +73,13 @@ pub spec fn Plan.outlives_its_end(self, id: Int) -> Bool {
 }
 
 // Whether a schedule's next payment, if it has one, is a real one, under a mandate that's in force.
-pub spec fn Plan.may_go_on(self, schedule_id: Int) -> Bool {
+pub spec fn Plan.next_date_is_a_live_payment(self, schedule_id: Int) -> Bool {
   recurring = @schedules.get(schedule_id) else return true
-  recurring.is_on_track() and (recurring.next_date is none or not @mandate.is_cancelled)
+  recurring.next_date_is_a_payment() and (recurring.next_date is none or not @mandate.is_cancelled)
 }
 
+// Whether each schedule's `next_date` agrees with its dates, its collections and the mandate.
 pub spec fn Plan.has_sound_schedules(self) -> Bool {
-  (every id: Int { @follows_its_schedule(id) })
-    and every schedule_id: Int { @may_go_on(schedule_id) }
+  (every id: Int { @wont_be_made_again(id) })
+    and every schedule_id: Int { @next_date_is_a_live_payment(schedule_id) }
 }

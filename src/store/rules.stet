@@ -244,8 +244,8 @@ fn keep_rules<T: Owned>(
         and not plan.mandate.is_cancelled
         and plan.schedules.get(schedule_id) is some(recurring)
         and recurring.has_payment(date)
-        and recurring.has_passed(date)
-        and ((old plan).schedules.get(schedule_id) is not some(was) or not was.has_passed(date)) {
+        and recurring.is_done_with(date)
+        and ((old plan).schedules.get(schedule_id) is not some(was) or not was.is_done_with(date)) {
       any id: Int { plan.is_for_payment(id, schedule_id, date) }
     }
   }
