@@ -11,7 +11,7 @@ import ./notice { Notice }
 pub table Status  | is_open: Bool {
   awaiting_notice | true
   noticed         | true
-  held            | true  // Its notice bounced, and it waits for the address to be set again.
+  held            | true  // Its notice bounced or was refused, so the address has to be set.
   submitting      | false
   submitted       | false
   cancelled       | false
@@ -31,8 +31,7 @@ pub data Collection is Row {
   due_at: Moment? = none,  // When a job next has work to do on it.
   cancel_requested: Bool = false,  // It was cancelled while it was `submitting`.
 
-  // While the tries to mail its notice keep failing, when the first one did and why the latest did.
-  // If the relay's refusal holds it, they last as long as the hold.
+  // During a run of failures to mail its notice, when the first one was and why the latest was.
   mail_failing_since: Moment? = none,
   mail_error: MailError? = none,
 
@@ -120,7 +119,8 @@ pub fn Collection.may_submit(
 }
 
 // Works out an open collection's status, date and next job, after anything about it has changed.
-// One that's been released from a hold has had a notice, though it has no `latest`.
+// One that's been released from a hold has had a notice, though it has no `latest`. If the change
+// is that a try to mail has just failed, `failure` says how.
 pub fn Collection.reschedule(
   edit self,
   latest: Notice?,
@@ -128,6 +128,7 @@ pub fn Collection.reschedule(
   mandate: Mandate,
   calendar: Calendar,
   now: Moment,
+  failure: MailFailure? = none,
 ) {
   claim if @status == :awaiting_notice {
     calendar.is_first_allowed(@date, @requested_date, time.date(now), mandate.notice_days)
@@ -174,41 +175,33 @@ pub fn Collection.reschedule(
 
   claim @status == :awaiting_notice
     or @shows_no_failure()
-    or (@status == :held and old @status == :held)
+    or (@status == :held and (old @status == :held or failure is some(:refused(_, _))))
 
-  // A run of failures lasts until the latest notice has been delivered or has bounced, or until the
-  // end of the hold that it led to.
-  is_held = latest is some(notice) and notice.delivery == :bounced and notice.email == mandate.email
-  stays_held = is_held and @status == :held
-  if latest?.delivery != :unconfirmed and not stays_held { @forget_mail_failures() }
-
+  was_held = @status == :held
   today = time.date(now)
   if latest is some(notice) and notice.date >= today and @is_covered_by(notice, mandate, calendar) {
     @status = :noticed
     @date = notice.date
     @due_at = notice.date.start_of_day()
-    return
-  }
-
-  @date = calendar.first_allowed(@requested_date, today, mandate.notice_days)
-  if is_held {
-    @status = :held
-    @due_at = none
-    return
-  }
-
-  @status = :awaiting_notice
-  @due_at = if has_had_notice {
-    now  // The payer may have been told something that's no longer true.
   } else {
-    first_notice_at(@date, mandate, calendar)
+    @date = calendar.first_allowed(@requested_date, today, mandate.notice_days)
+    if latest is some(notice) and notice.delivery == :bounced and notice.email == mandate.email {
+      @status = :held
+      @due_at = none
+    } else {
+      // A payer who has had a notice may have been told something that's no longer true.
+      @status = :awaiting_notice
+      @due_at = if has_had_notice { now } else { first_notice_at(@date, mandate, calendar) }
+    }
   }
+
+  @track_mail_failures(was_held, latest, failure)
 }
 
 pub fn Collection.cancel(edit self) {
   @status = :cancelled
   @due_at = none
-  @forget_mail_failures()
+  @end_mail_failures()
 }
 
 // Cancels it as far as that's still possible. If the bank may have it, it isn't tried again, and
@@ -224,7 +217,40 @@ pub fn Collection.withdraw(edit self) {
   }
 }
 
-fn Collection.forget_mail_failures(edit self) {
+// ## A run of failures to mail
+
+// A try to mail a notice that has failed. After `put_off` there's another try, and `refused` is the
+// relay's last word on that notice.
+pub type MailFailure =
+  | put_off(reason: MailError, at: Moment)
+  | refused(reason: MailError, at: Moment)
+
+// Decides what becomes of the run, once `reschedule` has given the collection its status.
+// - It begins with a try that's put off, or with a refusal that holds the collection.
+// - It goes on while the latest notice is still to go out, and through the hold that it leads to.
+// - It ends when that notice is delivered or bounces, or the collection is released or cancelled.
+fn Collection.track_mail_failures(
+  edit self,
+  was_held: Bool,
+  latest: Notice?,
+  failure: MailFailure?,
+) {
+  match @status {
+    :awaiting_notice if latest?.delivery == :unconfirmed => {
+      if failure is some(:put_off(reason, at)) { @add_mail_failure(reason, at) }
+    }
+    :held if was_held => {}
+    :held if failure is some(:refused(reason, at)) => @add_mail_failure(reason, at)
+    else => @end_mail_failures()
+  }
+}
+
+fn Collection.add_mail_failure(edit self, reason: MailError, at: Moment) {
+  @mail_failing_since = @mail_failing_since else at
+  @mail_error = reason
+}
+
+fn Collection.end_mail_failures(edit self) {
   @mail_failing_since = none
   @mail_error = none
 }

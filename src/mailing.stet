@@ -91,7 +91,7 @@ fn save(edit tx: Tx, found: Due?, outcome: Outcome) {
     outcome == :refused(notice_id, reason, at)
   }
 
-  claim before Plan.record_bounce(_, notice_id, _, _) {
+  claim before Plan.mark_bounced(_, notice_id, _, _, _) {
     outcome is :refused(refused_id, _, _) and refused_id == notice_id
   }
 

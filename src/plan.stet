@@ -8,7 +8,7 @@ import error
 import maps
 import time { Date }
 import ./calendar { Calendar }
-import ./collection { Collection, MailError }
+import ./collection { Collection, MailError, MailFailure }
 import ./mandate { Cents, Currency, Email, Mandate }
 import ./notice { Notice }
 import ./schedule { Day, Schedule, Terms, appears_at }
@@ -40,15 +40,23 @@ fn reschedule_open(
   mandate: Mandate,
   calendar: Calendar,
   now: Moment,
+  failure: MailFailure? = none,
 ) {
   has_had_notice = notices.any((_, sent) => sent.collection_id == id)
-  found.reschedule(latest_notice(found, id, notices), has_had_notice, mandate, calendar, now)
+  latest = latest_notice(found, id, notices)
+  found.reschedule(latest, has_had_notice, mandate, calendar, now, failure)
 }
 
-fn Plan.reschedule(edit self, id: Int, calendar: Calendar, now: Moment) {
+fn Plan.reschedule(
+  edit self,
+  id: Int,
+  calendar: Calendar,
+  now: Moment,
+  failure: MailFailure? = none,
+) {
   var found = @collection(id)
   if not found.status.is_open { return }
-  reschedule_open(edit found, id, @notices, @mandate, calendar, now)
+  reschedule_open(edit found, id, @notices, @mandate, calendar, now, failure)
   @collections[id] = found
 }
 

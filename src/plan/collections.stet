@@ -123,8 +123,8 @@ pub fn Plan.cancel_mandate(edit self) {
   }
 }
 
-// Sets the address for later notices, and releases the collections that a bounce had held. The same
-// address releases them too, as when a full mailbox has been emptied.
+// Sets the address for later notices, and releases the collections that a bounce or a refusal had
+// held. The same address releases them too, as when a full mailbox has been emptied.
 pub fn Plan.set_email(edit self, take email: Email, calendar: Calendar, now: Moment) {
   claim @mandate.email == old email and every _, left in @collections { left.status != :held }
   claim every id, left in @collections {

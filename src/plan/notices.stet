@@ -1,4 +1,5 @@
-// Drafting each notice, and recording what became of it.
+// Drafting each notice, and recording what became of it. `Collection.track_mail_failures` decides
+// which failures to mail are shown, and for how long.
 part of plan
 
 // All that's needed to mail a notice.
@@ -44,6 +45,12 @@ pub fn Plan.draft_notice(
   claim if succeeds and result is not none { @collections.get(id)?.due_at == now }
   claim if succeeds {
     (result is not none) == (@collections.get(id)?.status == :awaiting_notice)
+  }
+
+  // A new draft doesn't end a run of failures to mail, and no other collection changes.
+  claim if (old self).is_unconfirmed(id) { @failing_since(id) == (old self).failing_since(id) }
+  claim every other: Int {
+    if other != id { @collections.get(other) == (old self).collections.get(other) }
   }
 
   @reschedule(id, calendar, now)
@@ -133,14 +140,25 @@ pub fn Plan.record_mail_failure(
     if other != id { @collections.get(other) == (old self).collections.get(other) }
   }
 
-  edit found = @collections.get(id) else fail error.not_found()
-  if found.status != :awaiting_notice { return }
-  found.mail_failing_since = found.mail_failing_since else now
-  found.mail_error = reason
-  @reschedule(id, calendar, now)
+  if @collection(id).status != :awaiting_notice { return }
+  @reschedule(id, calendar, now, failure: :put_off(reason, now))
 }
 
-// A bounce is final, even if it's reported before the relay's acceptance has been recorded.
+// A bounce is final, even if it comes before the relay's acceptance has been recorded.
+fn Plan.mark_bounced(
+  edit self,
+  notice_id: Int,
+  calendar: Calendar,
+  now: Moment,
+  failure: MailFailure? = none,
+) {
+  edit sent = @notices.get(notice_id) else fail error.not_found()
+  sent.delivery = :bounced
+  id = sent.collection_id
+  @reschedule(id, calendar, now, failure)
+}
+
+// Records a bounce that the business has reported.
 pub fn Plan.record_bounce(edit self, notice_id: Int, calendar: Calendar, now: Moment) {
   claim succeeds == (old self).has_notice(notice_id)
   claim if succeeds { @notices.get(notice_id)?.delivery == :bounced }
@@ -150,10 +168,7 @@ pub fn Plan.record_bounce(edit self, notice_id: Int, calendar: Calendar, now: Mo
     }
   }
 
-  edit sent = @notices.get(notice_id) else fail error.not_found()
-  sent.delivery = :bounced
-  id = sent.collection_id
-  @reschedule(id, calendar, now)
+  @mark_bounced(notice_id, calendar, now)
 }
 
 // The relay's final refusal is a bounce, except that a collection that it holds shows why.
@@ -180,12 +195,5 @@ pub fn Plan.record_refusal(
     (old self).collections.get(id) is some(was) and left.notice_id == was.notice_id
   }
 
-  id = (@notices.get(notice_id) else fail error.not_found()).collection_id
-  was = @collection(id)
-  @record_bounce(notice_id, calendar, now)
-  edit found = @collections[id]
-  if found.status == :held and was.status != :held {
-    found.mail_failing_since = was.mail_failing_since else refused_at
-    found.mail_error = reason
-  }
+  @mark_bounced(notice_id, calendar, now, failure: :refused(reason, refused_at))
 }
