@@ -22,10 +22,18 @@ pub Status is Json, Row
 pub const max_mail_error_chars = 200
 pub type MailError = Text where it.char_count() <= max_mail_error_chars
 
+// A collection has four dates, or just the last two if the business entered it. The examples are
+// for a payment on April 15 that a change of day puts on the 28th, and the business then moves to
+// May 1.
+//
+//   scheduled_date  April 15  What its payment's date was when it was made. This never changes.
+//   payment_date()  April 28  What its schedule last gave it. Ends and prices go by this.
+//   requested_date  May 1     What it was last asked for, by the business or by its schedule.
+//   date            May 3     When it's expected, after any weekend, holiday or deferral.
 pub data Collection is Row {
   amount_cents: Cents,
   requested_date: Date,
-  date: Date,  // When it's expected to be collected, which is later if it has been deferred.
+  date: Date,
   status: Status = :awaiting_notice,
   notice_id: Int? = none,  // Its latest notice. Only that one counts, since it replaces the others.
   due_at: Moment? = none,  // When a job next has work to do on it.
@@ -38,12 +46,10 @@ pub data Collection is Row {
   // The payment that it was made for, unless the business entered it.
   schedule_id: Int? = none,
   scheduled_date: Date? = none,
-  shifted_date: Date? = none,    // Where a change of its schedule's day last moved it.
+  shifted_date: Date? = none,    // The column that stores `payment_date()` after a change of day.
   has_own_amount: Bool = false,  // The business has changed its amount, so no schedule may.
 }
 
-// The date that its schedule last gave it, which ends and prices go by. The business's own moves,
-// weekends and deferrals don't count.
 pub fn Collection.payment_date(self) -> Date? { @shifted_date else @scheduled_date }
 
 // A first notice goes out this many business days before it has to, so that a short outage or a

@@ -52,7 +52,7 @@ data World {
   scheduled_date: Date?,
   last_date: Date,
   day: Int,
-  given_date: Date,  // By the schedule.
+  payment_date: Date,
   has_own_amount: Bool = false,
   now: Moment = march(1).start_of_day() + 9h,
   holidays: List<Date> = [],
@@ -110,7 +110,7 @@ fn World.new(period: Period, ahead: Days, is_scheduled: Bool) -> World {
     scheduled_date,
     last_date,
     day: wanted_date.day,
-    given_date: wanted_date,
+    payment_date: wanted_date,
   }
 }
 
@@ -238,7 +238,7 @@ fn World.set_price(edit self, amount_cents: Cents) {
   }
 
   if @scheduled_date is not none
-      and @given_date >= @today()
+      and @payment_date >= @today()
       and not @has_own_amount
       and not is_too_late {
     expect @charged_on is none
@@ -257,11 +257,11 @@ fn World.set_day(edit self, day: Day) {
   if @scheduled_date is not none
       and day != @day
       and date >= @today()
-      and @wanted_date == @given_date
+      and @wanted_date == @payment_date
       and not is_too_late {
     expect @charged_on is none
     @wanted_date = date
-    @given_date = date
+    @payment_date = date
   }
 
   @day = day
@@ -274,7 +274,7 @@ fn World.end_schedule(edit self, last_date: Date) {
   }
 
   @last_date = last_date
-  if @scheduled_date is not none and @given_date > last_date { @is_cancelled = true }
+  if @scheduled_date is not none and @payment_date > last_date { @is_cancelled = true }
 }
 
 fn World.bounce(edit self, is_latest: Bool) {

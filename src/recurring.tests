@@ -25,8 +25,8 @@ type Step =
   | cancel(Place)
 
 data Payment {
-  date: Date,
-  given_date: Date,  // By the schedule.
+  scheduled_date: Date,
+  payment_date: Date,
   requested_date: Date,
   amount_cents: Int = 100,
   is_made: Bool = false,
@@ -76,7 +76,7 @@ fn World.new(every: Interval, ahead: Days, period: Period) -> World {
 
   payments = dates
     .filter(date => date <= last_date)
-    .map(date => Payment { date, given_date: date, requested_date: date })
+    .map(date => Payment { scheduled_date: date, payment_date: date, requested_date: date })
   day: Int? = if every is :month | :quarter | :year { first.day } else { none }
   var world = World { plan: Plan { mandate }, payments, first_date: first, last_date, day }
   terms = Terms { amount_cents: 100, first_date: first, every, last_date }
@@ -88,7 +88,7 @@ fn World.new(every: Interval, ahead: Days, period: Period) -> World {
 // A payment gets its collection 30 days before its first notice, which has two days to spare.
 fn World.expect_collections(edit self) {
   for at in 0..@payments.size {
-    var day = @payments[at].date
+    var day = @payments[at].scheduled_date
     while not @is_business_day(day) { day = days_after(day, 1) }
     for _ in 0..@plan.mandate.notice_days + 2 {
       day = days_after(day, -1)
@@ -104,27 +104,29 @@ fn World.collection_at(self, place: Int) -> Int? {
   @plan.collections.keys().get(place)
 }
 
-fn World.next_date(self) -> Date? { @payments.first_where(payment => not payment.is_made)?.date }
+fn World.next_date(self) -> Date? {
+  @payments.first_where(payment => not payment.is_made)?.scheduled_date
+}
 
 fn World.set_day(edit self, day: Day) {
   today = @in_days(0)
   @day = day
   for edit payment in @payments {
-    if payment.date == @first_date { continue }
-    on_day = Date.of(payment.date.year, payment.date.month, day)
-      else days_after(days_after(payment.date.with_day(1), 31).with_day(1), -1)
+    if payment.scheduled_date == @first_date { continue }
+    on_day = Date.of(payment.scheduled_date.year, payment.scheduled_date.month, day)
+      else days_after(days_after(payment.scheduled_date.with_day(1), 31).with_day(1), -1)
     date = if on_day > @last_date { @last_date } else { on_day }
     if not payment.is_made {
       payment = Payment {
-        date,
-        given_date: date,
+        scheduled_date: date,
+        payment_date: date,
         requested_date: date,
         amount_cents: @prices.last_where(price => price.0 <= date)?.1 else 100,
       }
     } else if not payment.is_cancelled
         and date >= today
-        and payment.requested_date == payment.given_date {
-      payment.given_date = date
+        and payment.requested_date == payment.payment_date {
+      payment.payment_date = date
       payment.requested_date = date
     }
   }
@@ -156,7 +158,7 @@ fn World.step(edit self, step: Step) {
       @plan.set_price(id, euros * 100, from, @calendar(), @now)
       @prices.push((from, euros * 100))
       for edit payment in @payments {
-        if payment.given_date >= from and not payment.is_revised and not payment.is_cancelled {
+        if payment.payment_date >= from and not payment.is_revised and not payment.is_cancelled {
           payment.amount_cents = euros * 100
         }
       }
@@ -179,9 +181,9 @@ fn World.step(edit self, step: Step) {
 
       @plan.end_schedule(id, last)
       @last_date = last
-      @payments.retain(payment => payment.is_made or payment.given_date <= last)
+      @payments.retain(payment => payment.is_made or payment.payment_date <= last)
       for edit payment in @payments {
-        if payment.given_date > last { payment.is_cancelled = true }
+        if payment.payment_date > last { payment.is_cancelled = true }
       }
     }
     :revise(place, euros) => {
@@ -219,7 +221,7 @@ fn World.compare(self) {
   )
     == @payments
       .filter(payment => payment.is_made)
-      .map(payment => (some(payment.date), payment.amount_cents, payment.is_cancelled))
+      .map(payment => (some(payment.scheduled_date), payment.amount_cents, payment.is_cancelled))
   expect @plan.collections.map((_, made) => made.requested_date)
     == @payments.filter(payment => payment.is_made).map(payment => payment.requested_date)
   expect @plan.schedules[id].next_date == @next_date()

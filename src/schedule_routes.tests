@@ -172,7 +172,7 @@ test "a price from before the first date counts from the first date" {
   })
 }
 
-test "a new price goes by the scheduled date, and only a change of amount shields a collection" {
+test "a new price ignores the business's moves, and only a change of amount shields a collection" {
   with_server(() => {
     id = add_schedule("week", "2027-03-05")
     other = post_schedule(1, "month", "2027-03-19").int_at("id")

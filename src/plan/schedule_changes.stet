@@ -57,8 +57,8 @@ pub fn Plan.set_price(
 
 // ## A change of day
 
-// The date that a collection is moved to when a schedule gets a new day, unless it stays put.
-spec fn shift_of(was: Collection, id: Int, recurring: Schedule, now: Moment) -> Date? {
+// The date that a change of day moves a collection to, unless it stays put.
+spec fn date_after_day_change(was: Collection, id: Int, recurring: Schedule, now: Moment) -> Date? {
   (scheduled, first) = (try was.scheduled_date, recurring.first_date)
   is_first = scheduled.year == first.year and scheduled.month == first.month
   on_day = if is_first { first } else { scheduled.with_day(try recurring.day) }
@@ -72,7 +72,7 @@ spec fn shift_of(was: Collection, id: Int, recurring: Schedule, now: Moment) -> 
 
 // Whether a collection has been moved to that date, and is still open with a job to come, unless
 // it's held. Moving it doesn't end a run of failures to mail it.
-spec fn is_shifted(
+spec fn is_moved_to(
   was: Collection,
   kept: Collection,
   date: Date,
@@ -103,8 +103,8 @@ spec fn is_shifted(
     and (not is_unconfirmed or kept.mail_failing_since == was.mail_failing_since)
 }
 
-// Whether `kept` is what should become of a collection when a schedule gets a new day.
-spec fn Plan.follows_day(
+// Whether `kept` is what a change of day should make of a collection.
+spec fn Plan.fits_day_change(
   self,
   found: Collection?,
   kept: Collection?,
@@ -113,14 +113,15 @@ spec fn Plan.follows_day(
 ) -> Bool {
   if found is some(was)
       and @schedules.get(id) is some(recurring)
-      and shift_of(was, id, recurring, now) is some(date) {
-    kept is some(moved) and is_shifted(was, moved, date, @notices)
+      and date_after_day_change(was, id, recurring, now) is some(date) {
+    kept is some(moved) and is_moved_to(was, moved, date, @notices)
   } else {
     kept == found
   }
 }
 
-fn shift(
+// Gives a collection's payment a new date, and moves the collection there.
+fn set_payment_date(
   edit made: Collection,
   id: Int,
   date: Date,
@@ -129,19 +130,19 @@ fn shift(
   calendar: Calendar,
   now: Moment,
 ) {
-  claim is_shifted(old made, made, date, notices)
+  claim is_moved_to(old made, made, date, notices)
 
   made.requested_date = date
   made.shifted_date = date
   reschedule_open(edit made, id, notices, mandate, calendar, now)
 }
 
-// Moves a schedule's collections to the day that it now has.
-fn Plan.shift_collections(edit self, id: Int, calendar: Calendar, now: Moment) {
+// Moves a schedule's collections to the day that it now has, unless the business has moved them.
+fn Plan.apply_day_change(edit self, id: Int, calendar: Calendar, now: Moment) {
   require @schedules.get(id)?.day is not none
   claim @collections.size == (old self).collections.size
   claim every other: Int {
-    @follows_day((old self).collections.get(other), @collections.get(other), id, now)
+    @fits_day_change((old self).collections.get(other), @collections.get(other), id, now)
   }
 
   recurring = @schedules[id]
@@ -150,17 +151,17 @@ fn Plan.shift_collections(edit self, id: Int, calendar: Calendar, now: Moment) {
       if _rest.has(other) {
         @collections.get(other) == (old self).collections.get(other)
       } else {
-        @follows_day((old self).collections.get(other), @collections.get(other), id, now)
+        @fits_day_change((old self).collections.get(other), @collections.get(other), id, now)
       }
     }
 
     if made.schedule_id == id
         and made.scheduled_date is some(scheduled)
         and made.status.is_open
-        and made.requested_date == (made.shifted_date else scheduled) {
+        and made.requested_date == made.payment_date() {
       date = recurring.date_in_month(scheduled)
       if date == made.requested_date or date < time.date(now) { continue }
-      shift(edit made, made_id, date, @notices, @mandate, calendar, now)
+      set_payment_date(edit made, made_id, date, @notices, @mandate, calendar, now)
     }
   }
 }
@@ -181,7 +182,7 @@ pub fn Plan.set_day(edit self, id: Int, day: Day, calendar: Calendar, now: Momen
   // It moves just the collections that follow the schedule.
   claim every other: Int {
     if succeeds and (old self).schedules.get(id)?.day != day and (old self).collections.has(other) {
-      @follows_day((old self).collections.get(other), @collections.get(other), id, now)
+      @fits_day_change((old self).collections.get(other), @collections.get(other), id, now)
     }
   }
 
@@ -240,9 +241,7 @@ pub fn Plan.set_day(edit self, id: Int, day: Day, calendar: Calendar, now: Momen
 
   if found.day == day { return }
   found.set_day(day)
-  prove if (old self).has_sound_schedules() { @has_sound_schedules() }
-  @shift_collections(id, calendar, now)
-  prove if (old self).has_sound_schedules() { @has_sound_schedules() }
+  @apply_day_change(id, calendar, now)
   @make_collections(id, calendar, now)
 }
 
