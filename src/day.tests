@@ -6,7 +6,7 @@ import server/scenarios { kill, start }
 import ./steps {
   add_schedule, bounce, business, cancel, notice_days, set_email, column, debits, end_schedule,
   nearly_full, next_date, pass_days, payments, post_schedule, set_day, set_price, test_keys,
-  with_old_rows, with_server,
+  with_server,
 }
 
 with scenarios
@@ -46,7 +46,7 @@ fn with_old_schedules(scene: fn()) {
       """,
   ]
 
-  with_old_rows(inserts, migrations: 14, scene)
+  with_server(release: :before_changes_of_day, inserts, scene)
 }
 
 test "so does a stored schedule's" {
@@ -399,7 +399,7 @@ fn with_old_ends(scene: fn()) {
       """,
   ]
 
-  with_old_rows(inserts, migrations: 17, scene)
+  with_server(release: :before_kept_holidays, inserts, scene)
 }
 
 test "a stored schedule gets its last payment, unless its next date is already null" {

@@ -7,7 +7,7 @@ import ./notice { Notice }
 import ./samples { march }
 import ./steps {
   add_collection, add_mandate, anns_mandate, bos_mandate, bounce, business, go_to, reaches, revise,
-  set_email, state, test_keys, with_old_rows, with_server,
+  set_email, state, test_keys, with_server,
 }
 
 with scenarios
@@ -122,8 +122,11 @@ test "a name with a line break or a tab is refused, and one in any alphabet isn'
 }
 
 test "a name that was stored with a line break can be read, and is mailed with a space" {
-  with_old_rows(
-    ["insert into mandate values (default, E'Ann\\nLee', 'ann@example.com', 'EUR', 3, 2.5, false)"],
+  with_server(
+    release: :first,
+    inserts: [
+      "insert into mandate values (default, E'Ann\\nLee', 'ann@example.com', 'EUR', 3, 2.5, false)",
+    ],
     () => {
       since = checkpoint()
       expect business().get("/mandates/1").text_at("payer_name") == "Ann\nLee"

@@ -12,7 +12,7 @@ import ./samples { march }
 import ./steps {
   test_keys, with_server, business, anns_mandate, bos_mandate, add_mandate, terms, add_collection,
   revise, bounce, set_email, cancel, state, reaches, go_to, go_to_moment, subjects, debits,
-  noticed_collection, is_cancel_requested, with_old_rows, notice_days, pass_days,
+  noticed_collection, is_cancel_requested, notice_days, pass_days,
 }
 
 with scenarios
@@ -84,8 +84,9 @@ test "every currency with other than two places is refused, and no other code is
 }
 
 test "a mandate that was stored in yen still works, and so does its collection" {
-  with_old_rows(
-    [
+  with_server(
+    release: :first,
+    inserts: [
       "insert into mandate values (default, 'Ann Lee', 'ann@example.com', 'JPY', 3, 2.5, false)",
       "insert into collection values (default, 1, 5000, '2027-03-04', '2027-03-04', 'awaiting_notice', null, now())",
     ],

@@ -5,11 +5,9 @@ import keys
 import sim
 import tasks
 import time { Date }
-import server/db { Db, Schema }
+import server/db { Db }
 import server/scenarios { Reply, becomes_true, consistently, kill, start, wait }
-import server/test_db
 import ./bank { Bank }
-import ./database
 import ./mailroom { Mailroom }
 import ./main
 import ./plan { Debit, Letter }
@@ -17,7 +15,7 @@ import ./samples { march }
 import ./steps {
   end_schedule, add_collection, add_mandate, bounce, business, cancel, go_to, go_to_moment,
   is_cancel_requested, add_schedule, payments, set_day, set_price, mail_error, noticed_collection,
-  reaches, revise, set_email, state, test_keys, test_settings,
+  reaches, revise, set_email, state, test_keys, pass_days, with_program,
 }
 
 // The day on which each notice first arrived.
@@ -89,41 +87,29 @@ fn announces(letter: Letter, debit: Debit) -> Bool {
 }
 
 // Each scene ends by checking every call that the bank got.
-fn with_server(scene: fn()) {
-  test_db.run(
-    main_with_fakes,
-    database.Migrations.steps,
-    settings: test_settings().map(setting => setting[..]),
-    scene,
-  )
+fn with_fakes(scene: fn()) {
+  with_program(main_with_fakes, scene)
   expect before Bank.submit(debit) {
     any Mailroom.send(letter) returned :accepted { announces(letter, debit) }
   }
 }
 
-fn pass_days(first: Int, last: Int) {
-  for day in first..=last {
-    go_to(day)
-    wait(3s)
-  }
-}
-
 test "through two weeks of changes, each notice goes out before its submission" {
   set_time_limit(2m)
-  with_server(() => {
+  with_fakes(() => {
     ann = add_mandate()
     ids = List.filled_by(6, _ => add_collection(ann, 10_000, 8))
     [steady, nudged, drifted, moved, bounced, cancelled] = ids else panic("there are six")
-    pass_days(1, 4)
+    pass_days("2027-03-01", "2027-03-04")
     expect revise(nudged, 9_750, 8).status() == 200
     expect revise(drifted, 12_000, 8).status() == 200
     expect revise(moved, 10_000, 5).status() == 200
     expect bounce(business().get("/collections/{bounced}/notices").int_at("items.0.id")).status()
       == 200
-    pass_days(4, 7)
+    pass_days("2027-03-04", "2027-03-07")
     go_to(8)
     expect cancel(cancelled).status() == 200 and set_email(ann, "ann@example.org").status() == 200
-    pass_days(8, 14)
+    pass_days("2027-03-08", "2027-03-14")
 
     for (id, day) in [(steady, 8), (nudged, 8), (drifted, 9), (moved, 9), (bounced, 11)] {
       expect reaches(id, "submitted", day)
@@ -136,7 +122,7 @@ test "through two weeks of changes, each notice goes out before its submission" 
 
 test "whatever fails around a late revision, the old notice doesn't let it through" {
   set_time_limit(5m)
-  with_server(() => {
+  with_fakes(() => {
     id = noticed_collection(4)
 
     // A jump in the date looks just like a day passing, which the next two tests cover.
@@ -156,12 +142,12 @@ test "whatever fails around a late revision, the old notice doesn't let it throu
 }
 
 test "if the bank is down all day, the collection gets a new notice and is deferred" {
-  with_server(() => {
+  with_fakes(() => {
     id = noticed_collection(4)
     Bank.is_down = true
     go_to(4)
     expect reaches(id, "submitting", 4) and revise(id, 1, 20).status() == 409
-    pass_days(5, 5)
+    pass_days("2027-03-05", "2027-03-05")
     Bank.is_down = false
     expect reaches(id, "noticed", 10, 2m) and Bank.taken.is_empty()
     go_to(10)
@@ -170,10 +156,10 @@ test "if the bank is down all day, the collection gets a new notice and is defer
 }
 
 test "if the bank's replies are lost all day, the collection isn't charged again" {
-  with_server(() => {
+  with_fakes(() => {
     id = noticed_collection(4)
     Bank.loses_replies = true
-    pass_days(4, 4)
+    pass_days("2027-03-04", "2027-03-04")
     expect reaches(id, "submitting", 4) and Bank.taken.size == 1
     go_to(5)
     expect reaches(id, "submitted", 4, 2m) and Mailroom.send.calls.size == 1
@@ -181,10 +167,10 @@ test "if the bank's replies are lost all day, the collection isn't charged again
 }
 
 test "if a repeat reaches the bank after midnight, the collection isn't charged again" {
-  with_server(() => {
+  with_fakes(() => {
     id = noticed_collection(4)
     Bank.loses_replies = true
-    pass_days(4, 4)
+    pass_days("2027-03-04", "2027-03-04")
     Bank.delay_ms = 8_000
     go_to_moment(march(5).start_of_day() - 5s)
     expect becomes_true(1m, () => Bank.submit returned :wrong_day)
@@ -195,12 +181,12 @@ test "if a repeat reaches the bank after midnight, the collection isn't charged 
 }
 
 test "a debit stays in doubt for as long as the bank can't say whether it has it" {
-  with_server(() => {
+  with_fakes(() => {
     id = noticed_collection(4)
     Bank.loses_replies = true
-    pass_days(4, 4)
+    pass_days("2027-03-04", "2027-03-04")
     Bank.is_down = true
-    pass_days(5, 12)
+    pass_days("2027-03-05", "2027-03-12")
     expect Bank.look_up returned :unavailable and reaches(id, "submitting", 4)
     expect revise(id, 1, 20).status() == 409
     if each(false, true) {
@@ -213,17 +199,17 @@ test "a debit stays in doubt for as long as the bank can't say whether it has it
 }
 
 test "a notice that the mailroom refuses announces nothing" {
-  with_server(() => {
+  with_fakes(() => {
     Mailroom.send.answer_next(:refused(error.other("no such address")))
     id = add_collection(add_mandate(), 10_000, 4)
-    pass_days(1, 5)
+    pass_days("2027-03-01", "2027-03-05")
     expect reaches(id, "held", 4) and Bank.submit never called
   })
 }
 
 test "a bounce or a mandate's cancellation that races the job stops the debit, or says it's too late" {
   set_time_limit(5m)
-  with_server(() => {
+  with_fakes(() => {
     id = noticed_collection(4)
     is_bounce = each(true, false)
     go_to(4)
@@ -244,7 +230,7 @@ test "a bounce or a mandate's cancellation that races the job stops the debit, o
 }
 
 test "a try to mail that runs out of time is shown as a failure" {
-  with_server(() => {
+  with_fakes(() => {
     Mailroom.fails_after_ms = 600_000
     id = add_collection(add_mandate(), 10_000, 4)
     expect consistently(50s, () => mail_error(id) == "null")
@@ -255,7 +241,7 @@ test "a try to mail that runs out of time is shown as a failure" {
 
 test "a failure to mail that races a revision and a cancellation undoes neither" {
   set_time_limit(5m)
-  with_server(() => {
+  with_fakes(() => {
     Mailroom.fails_after_ms = 2_000
     ann = add_mandate()
     (revised, cancelled) = (add_collection(ann, 10_000, 4), add_collection(ann, 10_000, 4))
@@ -275,7 +261,7 @@ test "a failure to mail that races a revision and a cancellation undoes neither"
 // ## Cancelling a debit that's in doubt
 
 test "a collection that's cancelled while the bank is down is never tried or announced again" {
-  with_server(() => {
+  with_fakes(() => {
     id = noticed_collection(4)
     Bank.is_down = true
     go_to_moment(march(4).start_of_day())
@@ -295,7 +281,7 @@ test "a collection that's cancelled while the bank is down is never tried or ann
 
     go_to(5)
     expect reaches(id, "cancelled", 4)
-    pass_days(6, 12)
+    pass_days("2027-03-06", "2027-03-12")
     expect Bank.submit.calls.size == tries and Bank.taken.is_empty()
     expect Mailroom.send.calls.size == 1
     expect cancel(id).status() == 200 and is_cancel_requested(id)
@@ -303,10 +289,10 @@ test "a collection that's cancelled while the bank is down is never tried or ann
 }
 
 test "a collection that's cancelled once the bank has taken it ends as submitted" {
-  with_server(() => {
+  with_fakes(() => {
     id = noticed_collection(4)
     Bank.loses_replies = true
-    pass_days(4, 4)
+    pass_days("2027-03-04", "2027-03-04")
     expect Bank.taken.size == 1 and cancel(id).status() == 202
     go_to(5)
     expect reaches(id, "submitted", 4) and is_cancel_requested(id)
@@ -316,11 +302,11 @@ test "a collection that's cancelled once the bank has taken it ends as submitted
 }
 
 test "cancelling one collection that's in doubt doesn't stop another" {
-  with_server(() => {
+  with_fakes(() => {
     (first, second) = (noticed_collection(4), add_collection(1, 20_000, 4))
     expect reaches(second, "noticed", 4)
     Bank.is_down = true
-    pass_days(4, 4)
+    pass_days("2027-03-04", "2027-03-04")
     expect cancel(first).status() == 202
     go_to(5)
     Bank.is_down = false
@@ -336,11 +322,11 @@ fn cancel_under_key(id: Int) -> Reply {
 }
 
 test "a cancellation that's repeated under its key gets its first reply" {
-  with_server(() => {
+  with_fakes(() => {
     (early, late) = (noticed_collection(4), noticed_collection(4))
     Bank.is_down = true
     at_once = cancel_under_key(early)
-    pass_days(4, 4)
+    pass_days("2027-03-04", "2027-03-04")
     put_off = cancel_under_key(late)
     expect at_once.status() == 200 and put_off.status() == 202
     Bank.is_down = false
@@ -351,10 +337,10 @@ test "a cancellation that's repeated under its key gets its first reply" {
 }
 
 test "a try that's under way ends a cancelled collection as submitted" {
-  with_server(() => {
+  with_fakes(() => {
     id = noticed_collection(4)
     Bank.delay_ms = 8_000
-    pass_days(4, 4)
+    pass_days("2027-03-04", "2027-03-04")
     expect cancel(id).status() == 202
     expect reaches(id, "submitted", 4) and is_cancel_requested(id) and Bank.submit.calls.size == 1
   })
@@ -362,10 +348,10 @@ test "a try that's under way ends a cancelled collection as submitted" {
 
 test "a cancellation that races the bank's answer still stops the collection" {
   set_time_limit(5m)
-  with_server(() => {
+  with_fakes(() => {
     id = noticed_collection(4)
     Bank.is_down = true
-    pass_days(4, 4)
+    pass_days("2027-03-04", "2027-03-04")
     Bank.is_down = false
     go_to(5)
     status = simulate(only: [], () => {
@@ -374,7 +360,7 @@ test "a cancellation that races the bank's answer still stops the collection" {
     })
 
     tries = Bank.submit.calls.size
-    pass_days(10, 10)
+    pass_days("2027-03-10", "2027-03-10")
     expect state(id).starts_with("cancelled") and is_cancel_requested(id) == (status == 202)
     expect Bank.submit.calls.size == tries and Bank.taken.is_empty()
     if status != 200 { expect status == 202 and Mailroom.send.calls.size == 1 }
@@ -385,27 +371,27 @@ test "a cancellation that races the bank's answer still stops the collection" {
 
 test "a new price leaves a collection that the bank has, or may have, as it is" {
   is_down = each(false, true)
-  with_server(() => {
+  with_fakes(() => {
     id = add_schedule("week", "2027-03-04", "2027-03-11")
     expect reaches(1, "noticed", 4)
     Bank.is_down = is_down
-    pass_days(4, 4)
+    pass_days("2027-03-04", "2027-03-04")
     expect set_price(id, 12_000, "2027-03-04").status() == 200
     expect payments(id, "amount_cents") == "10000 12000"
-    pass_days(4, 4)
+    pass_days("2027-03-04", "2027-03-04")
     Bank.is_down = false
     expect reaches(1, "submitted", 4, 2m)
-    pass_days(11, 11)
+    pass_days("2027-03-11", "2027-03-11")
     expect Bank.taken == Map.of_pairs([(1, 10_000), (2, 12_000)])
   })
 }
 
 test "a collection that was in doubt keeps its price, though the bank turns out to lack it" {
-  with_server(() => {
+  with_fakes(() => {
     id = add_schedule("month", "2027-03-04")
     expect reaches(1, "noticed", 4)
     Bank.is_down = true
-    pass_days(4, 4)
+    pass_days("2027-03-04", "2027-03-04")
     expect reaches(1, "submitting", 4) and set_price(id, 5_000, "2027-03-04").status() == 200
     go_to(5)
     Bank.is_down = false
@@ -417,11 +403,11 @@ test "a collection that was in doubt keeps its price, though the bank turns out 
 }
 
 test "an end while the bank is down stops that day's debit, and every later one" {
-  with_server(() => {
+  with_fakes(() => {
     id = add_schedule("week", "2027-03-04")
-    pass_days(1, 10)
+    pass_days("2027-03-01", "2027-03-10")
     Bank.is_down = true
-    pass_days(11, 11)
+    pass_days("2027-03-11", "2027-03-11")
     ended = end_schedule(id, "2027-03-03")
     expect ended.status() == 200 and ended.json_at("next_date") == "null"
     expect payments(id, "status")
@@ -432,7 +418,7 @@ test "an end while the bank is down stops that day's debit, and every later one"
     go_to(12)
     Bank.is_down = false
     expect reaches(2, "cancelled", 11, 2m)
-    steps.pass_days("2027-03-12", "2027-05-01")
+    pass_days("2027-03-12", "2027-05-01")
     expect payments(id) == "03-04 03-11 03-18 03-25 04-01 04-08 04-15"
     expect Bank.submit.calls.size == tries and Bank.taken.keys() == [1]
     expect end_schedule(id, "2027-03-03").status() == 200
@@ -442,7 +428,7 @@ test "an end while the bank is down stops that day's debit, and every later one"
 
 test "an end that races the job stops the debit, or shows that it may have come too late" {
   set_time_limit(5m)
-  with_server(() => {
+  with_fakes(() => {
     id = add_schedule("month", "2027-03-04")
     expect reaches(1, "noticed", 4)
     go_to(4)
@@ -462,11 +448,11 @@ test "an end that races the job stops the debit, or shows that it may have come 
 
 test "a new day leaves a collection that the bank has, or may have, as it is" {
   is_down = each(false, true)
-  with_server(() => {
+  with_fakes(() => {
     id = add_schedule("month", "2027-03-15")
-    steps.pass_days("2027-03-01", "2027-04-14")
+    pass_days("2027-03-01", "2027-04-14")
     Bank.is_down = is_down
-    steps.pass_days("2027-04-15", "2027-04-15")
+    pass_days("2027-04-15", "2027-04-15")
     expect set_day(id, 28).status() == 200
     expect payments(id, "requested_date") == "03-15 04-15 05-28"
     Bank.is_down = false

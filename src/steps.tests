@@ -19,36 +19,46 @@ pub fn test_keys() -> FakeKeys {
   FakeKeys.with_keys([("DATABASE_URL", "".bytes), ("API_TOKEN", token.bytes)])
 }
 
-pub fn test_settings() -> List<Text> {
-  [
-    "HOLIDAYS=2027-03-26,2027-03-29",
-    "CREDITOR_NAME=Acme Water",
-    "MAIL_FROM=billing@acme.example",
-    "SMTP={mail_relay_address("smtp")}",
-  ]
+// The releases whose database a scene can begin with, and how many migrations each had run.
+pub table Release       | migrations: Int {
+  first                 | 8
+  before_changes_of_day | 14
+  before_kept_holidays  | 17  // Its changes of day could drop a last payment, or pass the end.
+  current               | database.Migrations.steps.size
+}
+
+// Runs `program` on that release's database, with the rows that `inserts` add.
+pub fn with_program(
+  program: concurrent fn() -> u8,
+  release: Release = :current,
+  inserts: [Sql] = [],
+  autostart: Bool = true,
+  scene: fn(),
+) {
+  relay = "SMTP={mail_relay_address("smtp")}"
+  test_db.run(
+    program,
+    database.Migrations.steps[..release.migrations],
+    autostart,
+    settings: [
+      "HOLIDAYS=2027-03-26,2027-03-29",
+      "CREDITOR_NAME=Acme Water",
+      "MAIL_FROM=billing@acme.example",
+      relay,
+    ],
+    inserts: inserts,
+    scene,
+  )
 }
 
 // Runs the real server, with its own mailroom and bank.
-pub fn with_server(autostart: Bool = true, inserts: [Sql] = [], scene: fn()) {
-  test_db.run(
-    main.main,
-    database.Migrations.steps,
-    autostart,
-    settings: test_settings().map(setting => setting[..]),
-    inserts: inserts,
-    scene,
-  )
-}
-
-// Runs it on rows that an earlier release stored. The first had eight migrations.
-pub fn with_old_rows(inserts: [Sql], migrations: Int = 8, scene: fn()) {
-  test_db.run(
-    main.main,
-    database.Migrations.steps[..migrations],
-    settings: test_settings().map(setting => setting[..]),
-    inserts: inserts,
-    scene,
-  )
+pub fn with_server(
+  release: Release = :current,
+  inserts: [Sql] = [],
+  autostart: Bool = true,
+  scene: fn(),
+) {
+  with_program(main.main, release, inserts, autostart, scene)
 }
 
 pub fn business() -> TestClient {
@@ -110,6 +120,14 @@ pub fn go_to_moment(moment: Moment) {
 // Goes to 09:00 on a day in March.
 pub fn go_to(day: Int) { go_to_moment(march(day).start_of_day() + 9h) }
 
+// Lets the jobs work on the morning of each of these days.
+pub fn pass_days(first: Str, last: Str) {
+  for day in date(first).through(date(last)) {
+    go_to_moment(day.start_of_day() + 9h)
+    wait(3s)
+  }
+}
+
 pub fn subjects(since: Checkpoint) -> List<Text> {
   since.outgoing_calls("MAIL").map(sent => sent.header("subject"))
 }
@@ -130,14 +148,6 @@ pub fn noticed_collection(day: Int) -> Int {
 }
 
 // ## Schedules
-
-// Lets the jobs work on the morning of each of these days.
-pub fn pass_days(first: Str, last: Str) {
-  for day in date(first).through(date(last)) {
-    go_to_moment(day.start_of_day() + 9h)
-    wait(3s)
-  }
-}
 
 // Each payment is EUR 100.00.
 pub fn schedule_terms(every: Str, first_date: Str, last_date: Str? = none) -> Text {
