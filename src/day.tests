@@ -4,8 +4,8 @@ import keys
 import sql
 import server/scenarios { kill, start }
 import ./steps {
-  add_schedule, bounce, business, cancel, notice_days, set_email, column, debits, end_schedule,
-  nearly_full, next_date, pass_days, payments, post_schedule, set_day, set_price, test_keys,
+  add_schedule, bounce, business, cancel, notices_sent_on, set_email, column, debits, end_schedule,
+  nearly_full, next_date, pass_days, collections_of, post_schedule, set_day, set_price, test_keys,
   with_server,
 }
 
@@ -49,17 +49,17 @@ fn with_old_schedules(scene: fn()) {
   with_server(release: :before_changes_of_day, inserts, scene)
 }
 
-test "so does a stored schedule's" {
+test "a schedule that was stored without a day gets the one that a new schedule would" {
   with_old_schedules(() => { expect column("/schedules", "day") == "15 28 1 null null 31" })
 }
 
 test "a payment whose time has come on its new day has its collection by the reply" {
   with_server(() => {
     id = add_schedule("month", "2027-03-24")
-    expect payments(id) == "03-24" and next_date(id) == "2027-04-24"
+    expect collections_of(id) == "03-24" and next_date(id) == "2027-04-24"
     changed = set_day(id, 1)
     expect changed.status() == 200 and changed.int_at("day") == 1
-    expect changed.text_at("next_date") == "2027-05-01" and payments(id) == "03-24 04-01"
+    expect changed.text_at("next_date") == "2027-05-01" and collections_of(id) == "03-24 04-01"
     pass_days("2027-03-01", "2027-04-25")
     expect debits() == ["10000 2027-03-24", "10000 2027-04-01"]
   })
@@ -72,8 +72,8 @@ test "payments keep their months, and the very first keeps its date" {
     expect set_day(quarterly, 31).text_at("next_date") == "2027-06-30"
     expect set_day(yearly, 30).text_at("next_date") == "2028-02-10"
     pass_days("2028-01-10", "2028-01-10")
-    expect payments(quarterly) == "03-15 06-30 09-30 12-31"
-    expect payments(yearly) == "2028-02-10" and next_date(yearly) == "2029-02-28"
+    expect collections_of(quarterly) == "03-15 06-30 09-30 12-31"
+    expect collections_of(yearly) == "2028-02-10" and next_date(yearly) == "2029-02-28"
   })
 }
 
@@ -139,7 +139,7 @@ test "a full mandate's schedule takes a new day, and stays blocked" {
     id = post_schedule(1, "month", "2027-03-24").int_at("id")
     changed = set_day(id, 1)
     expect changed.text_at("next_date") == "2027-04-01" and changed.json_at("is_blocked") == "true"
-    expect payments(id) == "03-24"
+    expect collections_of(id) == "03-24"
   })
 }
 
@@ -158,13 +158,14 @@ test "a new day moves the collections after the first, and lasts through a resta
     changed = set_day(id, 28)
     expect changed.int_at("day") == 28 and changed.text_at("next_date") == "2027-05-28"
     expect business().get("/collections/1").body == first
-    expect payments(id, "requested_date") == "03-15 04-28" and payments(id) == "03-15 04-15"
+    expect collections_of(id, "requested_date") == "03-15 04-28"
+      and collections_of(id) == "03-15 04-15"
 
     kill()
     start([])
     pass_days("2027-03-10", "2027-06-30")
     expect column("/bank/debits", "date") == "03-15 04-28 05-28 06-28"
-    expect List.filled_by(4, i => notice_days(i + 1)).join(" ") == "03-08 04-21 05-21 06-21"
+    expect List.filled_by(4, i => notices_sent_on(i + 1)).join(" ") == "03-08 04-21 05-21 06-21"
   })
 }
 
@@ -177,9 +178,9 @@ test "an announced collection gets a new notice, unless its new date has passed"
   with_server(() => {
     id = add_schedule("month", "2027-03-22")
     pass_days("2027-03-01", "2027-04-16")
-    expect notice_days(2) == "04-15" and set_day(id, day).status() == 200
+    expect notices_sent_on(2) == "04-15" and set_day(id, day).status() == 200
     pass_days("2027-04-16", "2027-05-20")
-    expect notice_days(2) == notices and column("/bank/debits", "date") == charged_on
+    expect notices_sent_on(2) == notices and column("/bank/debits", "date") == charged_on
   })
 }
 
@@ -209,14 +210,15 @@ test "a collection follows the day only from the date that its schedule last gav
     other = post_schedule(1, "month", "2027-03-02").int_at("id")
     expect move(2, "2027-04-20") == 200
     for day in [20, 25] { expect set_day(id, day).status() == 200 }
-    expect payments(id, "requested_date") == "03-02 04-20"
+    expect collections_of(id, "requested_date") == "03-02 04-20"
 
     expect move(2, "2027-04-02") == 200 and set_day(id, 25).status() == 200
-    expect payments(id, "requested_date") == "03-02 04-02"
-    expect set_day(id, 26).status() == 200 and payments(id, "requested_date") == "03-02 04-26"
+    expect collections_of(id, "requested_date") == "03-02 04-02"
+    expect set_day(id, 26).status() == 200 and collections_of(id, "requested_date") == "03-02 04-26"
     expect move(2, "2027-04-02") == 200 and set_day(id, 27).status() == 200
-    expect payments(id, "requested_date") == "03-02 04-02"
-    expect payments(other, "requested_date") == "03-02 04-02" and next_date(other) == "2027-05-02"
+    expect collections_of(id, "requested_date") == "03-02 04-02"
+    expect collections_of(other, "requested_date") == "03-02 04-02"
+      and next_date(other) == "2027-05-02"
   })
 }
 
@@ -232,9 +234,9 @@ test "a held collection moves, and stays held" {
   })
 }
 
-test "a stored collection moves too" {
+test "a new day moves a collection that was stored before changes of day" {
   with_old_schedules(() => {
-    expect set_day(1, 18).status() == 200 and payments(1, "requested_date") == "03-18"
+    expect set_day(1, 18).status() == 200 and collections_of(1, "requested_date") == "03-18"
   })
 }
 
@@ -247,7 +249,7 @@ test "an end cancels a payment that a later day has put after it" {
     expect set_day(id, 28).status() == 200
     pass_days("2027-03-20", "2027-04-16")
     expect end_schedule(id, "2027-04-16").status() == 200
-    expect payments(id, "status") == "submitted cancelled"
+    expect collections_of(id, "status") == "submitted cancelled"
     pass_days("2027-04-16", "2027-04-30")
     expect debits() == ["10000 2027-03-15"]
   })
@@ -259,7 +261,7 @@ test "an end leaves a payment that an earlier day has put before it" {
     pass_days("2027-03-01", "2027-03-26")
     expect set_day(id, 5).status() == 200 and end_schedule(id, "2027-04-10").status() == 200
     pass_days("2027-03-26", "2027-04-30")
-    expect column("/bank/debits", "date") == "03-25 04-05" and payments(id) == "03-25 04-25"
+    expect column("/bank/debits", "date") == "03-25 04-05" and collections_of(id) == "03-25 04-25"
   })
 }
 
@@ -318,23 +320,24 @@ test "a collection that a later day would put after the end moves to the end" {
     id = add_schedule("month", "2027-03-15")
     pass_days("2027-03-01", "2027-03-20")
     expect end_schedule(id, "2027-04-16").status() == 200 and set_day(id, 28).status() == 200
-    expect payments(id, "requested_date") == "03-15 04-16" and payments(id) == "03-15 04-15"
+    expect collections_of(id, "requested_date") == "03-15 04-16"
+      and collections_of(id) == "03-15 04-15"
     pass_days("2027-03-20", "2027-04-30")
-    expect column("/bank/debits", "date") == "03-15 04-16" and notice_days(2) == "04-09"
+    expect column("/bank/debits", "date") == "03-15 04-16" and notices_sent_on(2) == "04-09"
   })
 }
 
-test "so does a payment that has no collection yet" {
+test "a payment with no collection yet falls on the end, if a later day would put it after that" {
   with_server(() => {
     id = add_schedule("month", "2027-03-15", "2027-06-15")
     expect set_day(id, 16).status() == 200
     pass_days("2027-03-01", "2027-06-17")
     expect column("/bank/debits", "date") == "03-15 04-16 05-17 06-15"
-    expect payments(id) == "03-15 04-16 05-16 06-15" and column("/schedules", "day") == "16"
+    expect collections_of(id) == "03-15 04-16 05-16 06-15" and column("/schedules", "day") == "16"
   })
 }
 
-test "that payment follows later changes of day, until an end removes it" {
+test "a payment that falls on the end follows later changes of day, until an end removes it" {
   with_server(() => {
     id = add_schedule("quarter", "2027-03-15", "2027-06-15")
     for (day, expected) in [(25, 15), (10, 10), (25, 15)] {
@@ -364,7 +367,7 @@ test "an earlier day doesn't bring back a payment that an end has removed" {
     expect set_day(id, 5).status() == 200 and end_schedule(id, "2027-06-09").status() == 200
     expect set_day(id, 6).status() == 200
     pass_days("2027-07-01", "2027-07-01")
-    expect payments(id) == "03-15 04-05 05-06" and next_date(id) == "null"
+    expect collections_of(id) == "03-15 04-05 05-06" and next_date(id) == "null"
   })
 }
 
@@ -372,8 +375,8 @@ test "a stored schedule keeps the months that its end left it" {
   with_old_schedules(() => {
     for id in [1, 2, 6] { expect set_day(id, 5).status() == 200 }
     pass_days("2027-09-01", "2027-09-01")
-    expect payments(1) == "03-15 04-05 05-05" and payments(2) == "05-05 08-05"
-    expect payments(6) == "05-31 06-05"
+    expect collections_of(1) == "03-15 04-05 05-05" and collections_of(2) == "05-05 08-05"
+    expect collections_of(6) == "05-31 06-05"
   })
 }
 
@@ -406,7 +409,7 @@ test "a stored schedule gets its last payment, unless its next date is already n
   with_old_ends(() => {
     for day in [10, 25] { expect set_day(1, day).json_at("next_date") == "null" }
     pass_days("2027-06-01", "2027-06-01")
-    expect payments(1) == "" and payments(3) == "04-23 05-16"
+    expect collections_of(1) == "" and collections_of(3) == "04-23 05-16"
   })
 }
 

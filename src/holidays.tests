@@ -4,7 +4,7 @@ import server/scenarios { kill, start, wait }
 import ./samples { date, march }
 import ./steps {
   add_collection, add_mandate, business, go_to, noticed_collection, reaches, state, test_keys,
-  with_server, column, debits, notice_days, pass_days,
+  with_server, column, debits, notices_sent_on, pass_days,
 }
 
 with scenarios
@@ -96,7 +96,7 @@ test "holidays that have passed don't become days of notice when they're taken o
     if interlude == :restarted_with_none { restart([], 30) }
     restart([31], 30)
     pass_days("2027-03-30", "2027-04-05")
-    expect notice_days(id) == "03-25 03-30" and debits() == ["10000 2027-04-05"]
+    expect notices_sent_on(id) == "03-25 03-30" and debits() == ["10000 2027-04-05"]
   })
 }
 
@@ -119,7 +119,7 @@ test "a holiday that's taken off the list on its own day is a day of notice" {
     pass_days("2027-03-26", "2027-03-29")
     restart([29], 30)
     pass_days("2027-03-30", "2027-04-05")
-    expect notice_days(id) == "03-26" and debits() == ["10000 2027-04-01"]
+    expect notices_sent_on(id) == "03-26" and debits() == ["10000 2027-04-01"]
   })
 }
 
@@ -150,7 +150,7 @@ test "through any two restarts, the days of notice are those that weren't holida
     }
 
     for id in 1..=4 {
-      told_on = date("2027-{notice_days(id).last_bytes(5)}").day
+      told_on = date("2027-{notices_sent_on(id).last_bytes(5)}").day
       charged_on = date(state(id).trim_prefix("submitted ")).day
       expect first_day(charged_on, told_on, holidays) == charged_on
     }

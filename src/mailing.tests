@@ -84,7 +84,7 @@ test "a collection that the relay's refusal holds shows why, until it's released
   })
 }
 
-test "one that's put off and then refused shows its first failure's time, until it's cancelled" {
+test "a refusal that follows other failures shows the first one's time, until a cancellation" {
   with_server(() => {
     set_peer("smtp", :status(451))
     id = add_collection(add_mandate(), 10_000, 4)

@@ -56,7 +56,7 @@ test "each payer is told their own amount and currency, and the date that it's d
   })
 }
 
-test "the tolerance is given in the mandate's currency too" {
+test "a notice gives the tolerance in the mandate's currency" {
   with_server(() => {
     since = checkpoint()
     id = add_collection(add_mandate(anns_mandate.replace("EUR", "CHF")), 10_000, 4)
@@ -85,7 +85,7 @@ test "no two notices share a message id, even if they give the same amount and d
   })
 }
 
-test "nor do two with other terms, if a restored backup gives them one id" {
+test "notices with other terms don't share a message id, even if a restored backup reuses an id" {
   told = Notice {
     collection_id: 1,
     email: "ann@example.com",

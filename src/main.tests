@@ -12,7 +12,7 @@ import ./samples { march }
 import ./steps {
   test_keys, with_server, business, anns_mandate, bos_mandate, add_mandate, terms, add_collection,
   revise, bounce, set_email, cancel, state, reaches, go_to, go_to_moment, subjects, debits,
-  noticed_collection, is_cancel_requested, notice_days, pass_days,
+  noticed_collection, is_cancel_requested, notices_sent_on, pass_days,
 }
 
 with scenarios
@@ -481,7 +481,7 @@ test "one day's notice can go out just before midnight, for a debit just after i
     ann = add_mandate(anns_mandate.replace(":3,", ":1,"))
     go_to_moment(march(2).start_of_day() - 1m)
     id = add_collection(ann, 10_000, 1)
-    expect reaches(id, "noticed", 2) and notice_days(id) == "03-01" and debits().is_empty()
+    expect reaches(id, "noticed", 2) and notices_sent_on(id) == "03-01" and debits().is_empty()
     expect reaches(id, "submitted", 2, 70s) and debits() == ["10000 2027-03-02"]
   })
 }

@@ -14,8 +14,8 @@ import ./plan { Debit, Letter }
 import ./samples { march }
 import ./steps {
   end_schedule, add_collection, add_mandate, bounce, business, cancel, go_to, go_to_moment,
-  is_cancel_requested, add_schedule, payments, set_day, set_price, mail_error, noticed_collection,
-  reaches, revise, set_email, state, test_keys, pass_days, with_program,
+  is_cancel_requested, add_schedule, collections_of, set_day, set_price, mail_error,
+  noticed_collection, reaches, revise, set_email, state, test_keys, pass_days, with_program,
 }
 
 // The day on which each notice first arrived.
@@ -377,7 +377,7 @@ test "a new price leaves a collection that the bank has, or may have, as it is" 
     Bank.is_down = is_down
     pass_days("2027-03-04", "2027-03-04")
     expect set_price(id, 12_000, "2027-03-04").status() == 200
-    expect payments(id, "amount_cents") == "10000 12000"
+    expect collections_of(id, "amount_cents") == "10000 12000"
     pass_days("2027-03-04", "2027-03-04")
     Bank.is_down = false
     expect reaches(1, "submitted", 4, 2m)
@@ -398,7 +398,7 @@ test "a collection that was in doubt keeps its price, though the bank turns out 
     expect reaches(1, "noticed", 10, 2m) and Mailroom.send.calls.size == 2
     go_to(10)
     expect reaches(1, "submitted", 10) and Bank.taken == Map.of_pairs([(1, 10_000)])
-    expect payments(id, "amount_cents") == "10000 5000"
+    expect collections_of(id, "amount_cents") == "10000 5000"
   })
 }
 
@@ -410,16 +410,16 @@ test "an end while the bank is down stops that day's debit, and every later one"
     pass_days("2027-03-11", "2027-03-11")
     ended = end_schedule(id, "2027-03-03")
     expect ended.status() == 200 and ended.json_at("next_date") == "null"
-    expect payments(id, "status")
+    expect collections_of(id, "status")
       == "submitted submitting cancelled cancelled cancelled cancelled cancelled"
-    expect payments(id, "cancel_requested") == "false true false false false false false"
+    expect collections_of(id, "cancel_requested") == "false true false false false false false"
 
     tries = Bank.submit.calls.size
     go_to(12)
     Bank.is_down = false
     expect reaches(2, "cancelled", 11, 2m)
     pass_days("2027-03-12", "2027-05-01")
-    expect payments(id) == "03-04 03-11 03-18 03-25 04-01 04-08 04-15"
+    expect collections_of(id) == "03-04 03-11 03-18 03-25 04-01 04-08 04-15"
     expect Bank.submit.calls.size == tries and Bank.taken.keys() == [1]
     expect end_schedule(id, "2027-03-03").status() == 200
     expect end_schedule(id, "2027-03-31").status() == 409
@@ -440,7 +440,7 @@ test "an end that races the job stops the debit, or shows that it may have come 
 
     wait(2s)
     expect (Bank.submit never called) == (status == "cancelled")
-    expect payments(id, "status")
+    expect collections_of(id, "status")
       == if status == "cancelled" { "cancelled cancelled" } else { "submitted cancelled" }
     if status == "submitting" { expect is_cancel_requested(1) }
   })
@@ -454,9 +454,12 @@ test "a new day leaves a collection that the bank has, or may have, as it is" {
     Bank.is_down = is_down
     pass_days("2027-04-15", "2027-04-15")
     expect set_day(id, 28).status() == 200
-    expect payments(id, "requested_date") == "03-15 04-15 05-28"
+    expect collections_of(id, "requested_date") == "03-15 04-15 05-28"
     Bank.is_down = false
-    expect becomes_true(2m, () => payments(id, "status") == "submitted submitted awaiting_notice")
+    expect becomes_true(
+      2m,
+      () => collections_of(id, "status") == "submitted submitted awaiting_notice",
+    )
     expect Bank.taken.keys() == [1, 2]
   })
 }

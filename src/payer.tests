@@ -376,7 +376,7 @@ const next_steps: List<Step> = [
   :miss_a_day,
 ]
 
-test "so they are after any three steps, once they've been told or their debit is in doubt" {
+test "after any three steps from a notice or a debit in doubt, a payer is charged once, as told" {
   (bank, days) = each((BankState.works, 0), (BankState.down, 3), (BankState.loses_replies, 3))
   var start = World(3, 3, is_scheduled: true)
   start.bank = bank

@@ -268,7 +268,7 @@ fn World.try_every_order(self, steps: [Step], count: Int) {
   }
 }
 
-test "so it does through any five changes of its day, its end and its price" {
+test "a schedule agrees with its model through any five changes of its day, its end and its price" {
   set_time_limit(2m)
 
   // May's payment has no collection yet. With ten days' notice, April's has one from the start.

@@ -2,8 +2,8 @@
 import keys
 import server/scenarios { kill, start }
 import ./steps {
-  end_schedule, bounce, notice_days, set_email, set_price, add_collection, add_mandate,
-  add_schedule, business, cancel, column, debits, pass_days, nearly_full, next_date, payments,
+  end_schedule, bounce, notices_sent_on, set_email, set_price, add_collection, add_mandate,
+  add_schedule, business, cancel, column, debits, pass_days, nearly_full, next_date, collections_of,
   post_schedule, revise, schedule_terms, terms, test_keys, with_server,
 }
 
@@ -17,10 +17,10 @@ test "a schedule is saved, and listed by its mandate" {
     expect added.status() == 201
     expect added.body
       == `{"id":1,"mandate_id":2,"first_date":"2027-03-31","every":"month","day":31,"last_date":null,"amounts":[{"from_date":"2027-03-31","amount_cents":10000}],"next_date":"2027-04-30","is_blocked":false}`
-    expect business().get("/schedules/1").body == added.body and payments(1) == "03-31"
+    expect business().get("/schedules/1").body == added.body and collections_of(1) == "03-31"
 
     expect post_schedule(other, "year", "9999-12-31", "9999-12-31").status() == 201
-    expect payments(2) == "" and next_date(2) == "9999-12-31"
+    expect collections_of(2) == "" and next_date(2) == "9999-12-31"
     expect column("/schedules", "id") == "1 2"
       and column("/schedules?mandate_id={other}", "id") == "2"
     expect business().get("/schedules/99").status() == 404
@@ -42,7 +42,7 @@ test "a schedule with a bad field, or a first date that has passed, is refused" 
     expect column("/schedules", "id") == "" and column("/collections", "id") == ""
 
     id = post_schedule(ann, "month", "2027-03-01", "2027-03-01").int_at("id")
-    expect payments(id) == "03-01" and payments(id, "date") == "03-04"
+    expect collections_of(id) == "03-01" and collections_of(id, "date") == "03-04"
   })
 }
 
@@ -76,7 +76,7 @@ test "a mandate can have 20 schedules, which are listed a page at a time" {
 test "a payment that's cancelled or moved affects no other, and isn't made again" {
   with_server(() => {
     id = add_schedule("week", "2027-03-05", "2027-04-02")
-    expect payments(id) == "03-05 03-12 03-19 03-26 04-02" and next_date(id) == "null"
+    expect collections_of(id) == "03-05 03-12 03-19 03-26 04-02" and next_date(id) == "null"
     expect cancel(2).status() == 200 and revise(3, 10_000, 22).status() == 200
     by_hand = business().post("/mandates/1/collections", terms(500, 9).replace("-03-", "-04-"))
     expect by_hand.json_at("schedule_id") == "null" and by_hand.json_at("scheduled_date") == "null"
@@ -84,8 +84,8 @@ test "a payment that's cancelled or moved affects no other, and isn't made again
     kill()
     start([])
     pass_days("2027-03-01", "2027-04-20")
-    expect payments(id) == "03-05 03-12 03-19 03-26 04-02"
-    expect payments(id, "schedule_id") == "1 1 1 1 1"
+    expect collections_of(id) == "03-05 03-12 03-19 03-26 04-02"
+    expect collections_of(id, "schedule_id") == "1 1 1 1 1"
     expect debits() == [
       "10000 2027-03-05", "10000 2027-03-22", "10000 2027-03-30", "10000 2027-04-02",
       "500 2027-04-09",
@@ -96,7 +96,7 @@ test "a payment that's cancelled or moved affects no other, and isn't made again
 test "a schedule is blocked by its mandate's limit, and stopped by its cancellation" {
   with_server(inserts: nearly_full, () => {
     added = post_schedule(1, "week", "2027-03-05")
-    expect added.status() == 201 and payments(1) == "03-05"
+    expect added.status() == 201 and collections_of(1) == "03-05"
     expect added.text_at("next_date") == "2027-03-12" and added.json_at("is_blocked") == "true"
     expect post_schedule(1, "week", "2027-03-05").status() == 409
     other = add_schedule("week", "2027-03-05")
@@ -104,7 +104,7 @@ test "a schedule is blocked by its mandate's limit, and stopped by its cancellat
 
     expect business().post("/mandates/1/cancel", "").status() == 200
     expect next_date(1) == "null" and column("/schedules", "is_blocked") == "false false"
-    expect payments(1, "status") == "cancelled" and next_date(other) == "2027-04-09"
+    expect collections_of(1, "status") == "cancelled" and next_date(other) == "2027-04-09"
     expect set_price(1, 12_000, "2027-03-05").status() == 409
     expect business().post("/mandates/2/cancel", "").status() == 200
     expect post_schedule(2, "week", "2027-03-05").status() == 409
@@ -129,7 +129,7 @@ test "a new price reaches existing collections under the rules for drift, unless
     expect revise(3, 7_000, 19).status() == 200
       and set_price(id, price, "2027-03-10").status() == 200
     pass_days("2027-03-10", "2027-03-30")
-    expect notice_days(2) == notices
+    expect notices_sent_on(2) == notices
     expect column("/bank/debits", "amount_cents") == "10000 {price} 7000 {price}"
     expect column("/bank/debits", "date") == "03-05 {charged_on} 03-19 03-30"
   })
@@ -147,8 +147,8 @@ test "a new price replaces the earlier changes from its date on" {
     expect set_price(99, 9_000, "2027-06-01").status() == 404
 
     pass_days("2027-08-15", "2027-08-15")
-    expect payments(id) == "03-15 04-15 05-15 06-15 07-15 08-15 09-15"
-    expect payments(id, "amount_cents") == "10000 10000 10000 11000 11000 10500 10500"
+    expect collections_of(id) == "03-15 04-15 05-15 06-15 07-15 08-15 09-15"
+    expect collections_of(id, "amount_cents") == "10000 10000 10000 11000 11000 10500 10500"
   })
 }
 
@@ -168,7 +168,7 @@ test "a price from before the first date counts from the first date" {
     id = add_schedule("month", "2027-03-15")
     expect set_price(id, 11_000, each("2027-03-01", "2027-03-15")).json_at("amounts")
       == `[{"from_date":"2027-03-15","amount_cents":11000}]`
-    expect payments(id, "amount_cents") == "11000"
+    expect collections_of(id, "amount_cents") == "11000"
   })
 }
 
@@ -184,11 +184,11 @@ test "a new price ignores the business's moves, and only a change of amount shie
     expect bounce(1).text_at("status") == "held"
 
     expect set_price(id, 12_000, "2027-03-12").status() == 200
-    expect payments(id, "amount_cents") == "10000 12000 10000 10000 12000"
-    expect payments(other, "amount_cents") == "10000"
+    expect collections_of(id, "amount_cents") == "10000 12000 10000 10000 12000"
+    expect collections_of(other, "amount_cents") == "10000"
     expect business().get("/collections/{by_hand}").int_at("amount_cents") == 10_000
     expect set_price(id, 13_000, "2027-03-05").status() == 200
-    expect payments(id, "amount_cents") == "13000 13000 10000 10000 13000"
+    expect collections_of(id, "amount_cents") == "13000 13000 10000 10000 13000"
   })
 }
 
@@ -213,7 +213,7 @@ test "an end that's still to come leaves the payments up to it" {
     id = add_schedule("month", "2027-03-15")
     expect end_schedule(id, "2027-05-15").text_at("next_date") == "2027-04-15"
     pass_days("2027-08-01", "2027-08-01")
-    expect payments(id) == "03-15 04-15 05-15" and next_date(id) == "null"
+    expect collections_of(id) == "03-15 04-15 05-15" and next_date(id) == "null"
   })
 }
 

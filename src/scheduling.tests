@@ -7,8 +7,8 @@ import server/test_db
 import ./samples { date, march }
 import ./steps {
   end_schedule, set_price, add_collection, add_schedule, business, column, debits, go_to,
-  go_to_moment, nearly_full, next_date, notice_days, pass_days, payments, post_schedule, set_day,
-  test_keys, with_server,
+  go_to_moment, nearly_full, next_date, notices_sent_on, pass_days, collections_of, post_schedule,
+  set_day, test_keys, with_server,
 }
 
 with scenarios
@@ -18,17 +18,18 @@ test "a monthly schedule is announced and charged with no further request" {
   set_time_limit(2m)
   with_server(() => {
     id = add_schedule("month", "2027-03-31")
-    expect payments(id) == "03-31" and next_date(id) == "2027-04-30"
+    expect collections_of(id) == "03-31" and next_date(id) == "2027-04-30"
     pass_days("2027-03-01", "2027-03-23")
     go_to_moment(march(24).start_of_day() - 10s)
     wait(5s)
-    expect payments(id) == "03-31"
+    expect collections_of(id) == "03-31"
     wait(10s)
-    expect payments(id) == "03-31 04-30"
+    expect collections_of(id) == "03-31 04-30"
 
     pass_days("2027-03-24", "2027-08-02")
-    expect payments(id) == "03-31 04-30 05-31 06-30 07-31 08-31"
-    expect List.filled_by(5, i => notice_days(i + 1)).join(" ") == "03-22 04-23 05-24 06-23 07-26"
+    expect collections_of(id) == "03-31 04-30 05-31 06-30 07-31 08-31"
+    expect List.filled_by(5, i => notices_sent_on(i + 1)).join(" ")
+      == "03-22 04-23 05-24 06-23 07-26"
     expect column("/bank/debits", "date") == "03-31 04-30 05-31 06-30 08-02"
   })
 }
@@ -44,13 +45,13 @@ test "two copies that start after months make each missed payment once, and defe
     copies = [start_command(""), start_command("PORT=9000")]
     wait(10s)
     expect business().with_port(9000).get("/schedules/{id}").text_at("next_date") == "2027-08-15"
-    expect payments(id) == "03-15 04-15 05-15 06-15 07-15"
+    expect collections_of(id) == "03-15 04-15 05-15 06-15 07-15"
 
     pass_days("2027-06-16", "2027-06-22")
-    expect [2, 3, 4].all(missed => notice_days(missed) == "06-16")
+    expect [2, 3, 4].all(missed => notices_sent_on(missed) == "06-16")
     expect since.outgoing_calls("MAIL").size == 3
     expect column("/bank/debits", "date") == "03-15 06-21 06-21 06-21"
-    expect payments(id, "date") == "03-15 06-21 06-21 06-21 07-15"
+    expect collections_of(id, "date") == "03-15 06-21 06-21 06-21 07-15"
     for running in copies { expect running.exit_code() is none }
   })
 }
@@ -70,9 +71,9 @@ test "a change to the holidays moves the day on which a collection appears" {
     wait(3s)
     go_to_moment(date(appears_on).start_of_day() - 1m)
     wait(3s)
-    expect payments(id) == ""
+    expect collections_of(id) == ""
     pass_days(appears_on, appears_on)
-    expect payments(id) == "06-01"
+    expect collections_of(id) == "06-01"
   })
 }
 
@@ -95,7 +96,8 @@ test "a cancelled mandate's schedule gets no more collections" {
     (stopped, kept) = (add_schedule("month", "2027-03-31"), add_schedule("month", "2027-03-31"))
     expect business().post("/mandates/1/cancel", "").status() == 200
     pass_days("2027-03-24", "2027-03-24")
-    expect payments(stopped, "status") == "cancelled" and payments(kept) == "03-31 04-30"
+    expect collections_of(stopped, "status") == "cancelled"
+      and collections_of(kept) == "03-31 04-30"
   })
 }
 
@@ -108,7 +110,7 @@ test "whatever fails while payments get their collections, each gets one" {
       wait(1s)
     })
 
-    expect becomes_true(1h, () => next_date(id) == "null") and payments(id) == "06-01 06-08"
+    expect becomes_true(1h, () => next_date(id) == "null") and collections_of(id) == "06-01 06-08"
   })
 }
 
@@ -146,7 +148,7 @@ test "two changes of day that race the job leave one collection a month, on the 
     wait(2s)
     day = column("/schedules", "day")
     expect statuses == (200, 200) and day is "14" | "18" and next_date(id) == "2027-06-{day}"
-    expect payments(id, "requested_date") == "03-15 04-{day} 05-{day}"
+    expect collections_of(id, "requested_date") == "03-15 04-{day} 05-{day}"
   })
 }
 
@@ -155,14 +157,14 @@ test "whatever fails during a change of day, it's saved whole or not at all" {
   with_server(() => {
     id = add_schedule("month", "2027-04-24")
     pass_days("2027-04-20", "2027-04-20")
-    expect becomes_true(1m, () => payments(id, "status") == "noticed awaiting_notice")
+    expect becomes_true(1m, () => collections_of(id, "status") == "noticed awaiting_notice")
     reply = simulate(() => set_day(id, 1))
 
     expect becomes_true(1h, () => business().get("/schedules").end is :status(200))
     if reply.end is :status(200) or column("/schedules", "day") == "1" {
-      expect payments(id, "requested_date") == "04-24 05-01" and next_date(id) == "2027-06-01"
+      expect collections_of(id, "requested_date") == "04-24 05-01" and next_date(id) == "2027-06-01"
     } else {
-      expect payments(id, "requested_date") == "04-24 05-24" and next_date(id) == "2027-06-24"
+      expect collections_of(id, "requested_date") == "04-24 05-24" and next_date(id) == "2027-06-24"
     }
   })
 }

@@ -196,7 +196,7 @@ pub fn column(path: Str, field: Str) -> Text {
 }
 
 // The same, for a schedule's collections.
-pub fn payments(schedule_id: Int, field: Str = "scheduled_date") -> Text {
+pub fn collections_of(schedule_id: Int, field: Str = "scheduled_date") -> Text {
   column("/collections?schedule_id={schedule_id}", field)
 }
 
@@ -205,8 +205,8 @@ pub fn next_date(schedule_id: Int) -> Text {
   business().get("/schedules/{schedule_id}").json_at("next_date").replace(`"`, "")
 }
 
-// Returns the days on which a collection's notices were sent, in the same form.
-pub fn notice_days(id: Int) -> Text {
+// Returns the days on which a collection's notices were sent, as in "03-25 03-30".
+pub fn notices_sent_on(id: Int) -> Text {
   column("/collections/{id}/notices", "sent_at").words().map(at => "{at.cut('T').0}").join(" ")
 }
 
