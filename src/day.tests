@@ -4,9 +4,9 @@ import keys
 import sql
 import server/scenarios { kill, start }
 import ./steps {
-  add_schedule, bounce, business, cancel, notices_sent_on, set_email, column, debits, end_schedule,
-  nearly_full, next_date, pass_days, collections_of, post_schedule, set_day, set_price, test_keys,
-  with_server,
+  add_schedule, anns_row, bounce, business, cancel, notices_sent_on, set_email, column, debits,
+  end_schedule, nearly_full, next_date, pass_days, collections_of, post_schedule, set_day,
+  set_price, test_keys, with_server,
 }
 
 with scenarios
@@ -25,7 +25,7 @@ test "a schedule's day begins as its first date's, unless it's weekly or at the 
 // Runs the server on schedules that were stored before they had a day.
 fn with_old_schedules(scene: fn()) {
   inserts: [Sql] = [
-    "insert into mandate values (default, 'Ann Lee', 'ann@example.com', 'EUR', 3, 2.5, false)",
+    anns_row,
     """
       insert into schedule (mandate_id, first_date, every, last_date, amounts, next_date, due_at)
       select 1, first::date, every, last::date,
@@ -384,7 +384,7 @@ test "a stored schedule keeps the months that its end left it" {
 // schedule's last payment, moved the second's past the end, and not yet reached the third's.
 fn with_old_ends(scene: fn()) {
   inserts: [Sql] = [
-    "insert into mandate values (default, 'Ann Lee', 'ann@example.com', 'EUR', 3, 2.5, false)",
+    anns_row,
     """
       insert into schedule
         (mandate_id, first_date, every, day, last_date, last_month, amounts, next_date, due_at)

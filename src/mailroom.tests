@@ -6,7 +6,7 @@ import ./mandate { Email, Mandate, PayerName }
 import ./notice { Notice }
 import ./samples { march }
 import ./steps {
-  add_collection, add_mandate, anns_mandate, bos_mandate, bounce, business, go_to, reaches, revise,
+  add_collection, add_mandate, anns_json, bos_json, bounce, business, go_to, reaches, revise,
   set_email, state, test_keys, with_server,
 }
 
@@ -22,7 +22,7 @@ fn inbox(since: Checkpoint, address: Str) -> List<Text> {
 
 test "each payer is told their own amount and currency, and the date that it's deferred to" {
   with_server(() => {
-    (since, ann, bo) = (checkpoint(), add_mandate(), add_mandate(bos_mandate))
+    (since, ann, bo) = (checkpoint(), add_mandate(), add_mandate(bos_json))
     _ = add_collection(ann, 1, 31)  // So a notice's id isn't that of its collection.
     expect reaches(add_collection(ann, 123_456, 2), "noticed", 4)
     expect reaches(add_collection(bo, 705, 2), "noticed", 8)
@@ -59,7 +59,7 @@ test "each payer is told their own amount and currency, and the date that it's d
 test "a notice gives the tolerance in the mandate's currency" {
   with_server(() => {
     since = checkpoint()
-    id = add_collection(add_mandate(anns_mandate.replace("EUR", "CHF")), 10_000, 4)
+    id = add_collection(add_mandate(anns_json.replace("EUR", "CHF")), 10_000, 4)
     expect reaches(id, "noticed", 4)
     expect inbox(since, "ann@example.com") is [only] and only.contains("up to CHF 2.50.")
   })
@@ -116,7 +116,7 @@ test "a name with a line break or a tab is refused, and one in any alphabet isn'
       (`Ann\u2028Lee`, 400),
       ("Zoë O'Brien-Ng", 201),
     ] {
-      expect business().post("/mandates", anns_mandate.replace("Ann Lee", name)).status() == status
+      expect business().post("/mandates", anns_json.replace("Ann Lee", name)).status() == status
     }
   })
 }
@@ -148,7 +148,7 @@ test "a new name is refused for each control character and separator, and not fo
     (before, after) = each(("", "Ann"), ("Ann", "Lee"), ("Ann", ""))
     for char in forbidden_chars() + neighbours {
       name = "{before}{char}{after}"
-      reply = business().post("/mandates", anns_mandate.replace(`"Ann Lee"`, json.quote(name)))
+      reply = business().post("/mandates", anns_json.replace(`"Ann Lee"`, json.quote(name)))
       expect reply.status() == if neighbours.has(char) { 201 } else { 400 }
     }
   })

@@ -10,8 +10,8 @@ import ./mandate
 import ./samples { march }
 
 import ./steps {
-  test_keys, with_server, business, anns_mandate, bos_mandate, add_mandate, terms, add_collection,
-  revise, bounce, set_email, cancel, state, reaches, go_to, go_to_moment, subjects, debits,
+  test_keys, with_server, business, anns_json, bos_json, add_mandate, terms, add_collection, revise,
+  bounce, set_email, cancel, state, reaches, go_to, go_to_moment, subjects, debits,
   noticed_collection, is_cancel_requested, notices_sent_on, pass_days,
 }
 
@@ -21,7 +21,7 @@ with Keys, KeyChecks = test_keys()
 
 test "a mandate is saved and listed" {
   with_server(() => {
-    added = business().post("/mandates", anns_mandate)
+    added = business().post("/mandates", anns_json)
     expect added.status() == 201 and added.json_at("tolerance_percent") == "2.50"
     expect business().get("/mandates/{added.int_at("id")}").body == added.body
     expect business().get("/mandates").text_at("items.0.email") == "ann@example.com"
@@ -42,7 +42,7 @@ test "a mandate with a bad field is refused" {
       ("2.5", "100.01"),
       ("2.5", "2.555"),
     ] {
-      expect business().post("/mandates", anns_mandate.replace(good, bad)).status() == 400
+      expect business().post("/mandates", anns_json.replace(good, bad)).status() == 400
     }
 
     expect business().get("/mandates").int_at("items.size") == 0
@@ -50,7 +50,7 @@ test "a mandate with a bad field is refused" {
 }
 
 fn add_mandate_in(currency: Str) -> Reply {
-  business().post("/mandates", anns_mandate.replace("EUR", currency))
+  business().post("/mandates", anns_json.replace("EUR", currency))
 }
 
 test "a new mandate's currency has to be divided into hundredths" {
@@ -478,7 +478,7 @@ test "a payer isn't mailed about a new address or a cancellation" {
 
 test "one day's notice can go out just before midnight, for a debit just after it" {
   with_server(() => {
-    ann = add_mandate(anns_mandate.replace(":3,", ":1,"))
+    ann = add_mandate(anns_json.replace(":3,", ":1,"))
     go_to_moment(march(2).start_of_day() - 1m)
     id = add_collection(ann, 10_000, 1)
     expect reaches(id, "noticed", 2) and notices_sent_on(id) == "03-01" and debits().is_empty()
@@ -518,7 +518,7 @@ test "a notice that the relay accepts after midnight counts from the new day" {
 
 test "each mandate's collections follow its own terms, and are charged in its own currency" {
   with_server(() => {
-    (ann, bo) = (add_mandate(), add_mandate(bos_mandate))
+    (ann, bo) = (add_mandate(), add_mandate(bos_json))
     (anns, bos) = (add_collection(ann, 10_000, 8), add_collection(bo, 20_000, 8))
     expect reaches(anns, "noticed", 8) and reaches(bos, "noticed", 8)
     go_to(2)

@@ -4,9 +4,9 @@
 import time { Date }
 import ./calendar { Calendar }
 import ./collection { Collection }
-import ./mandate { Cents, Mandate }
+import ./mandate { Cents }
 import ./plan { Debit, Plan }
-import ./samples { march }
+import ./samples { anns_mandate, march }
 import ./schedule { Day, Schedule, Terms }
 
 type Days = Int where 0 <= it <= 12
@@ -70,14 +70,7 @@ const schedule_id = 7
 
 // The mandate has a schedule whose last payment is in March, which this collection may be for.
 fn World.new(period: Period, ahead: Days, is_scheduled: Bool) -> World {
-  mandate = Mandate {
-    payer_name: "Ann",
-    email: "ann@example.com",
-    currency: "EUR",
-    notice_days: period,
-    tolerance_percent: 2.5,
-  }
-
+  mandate = anns_mandate(period)
   (wanted_cents, wanted_date) = (Amount.usual.cents, march(1 + ahead))
   last_date = march(4 + ahead)
   var monthly = Schedule(Terms {

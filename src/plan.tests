@@ -1,20 +1,12 @@
-import ./samples { march }
+import ./samples { anns_mandate, march }
 
 fn weekdays() -> Calendar { Calendar([]) }
 fn morning(day: Int) -> Moment { march(day).start_of_day() + 9h }
 
 // Ann has three days' notice and a tolerance of 2.5%. Her collection has the id 1.
 fn anns_plan(amount_cents: Cents, day: Int) -> Plan {
-  mandate = Mandate {
-    payer_name: "Ann",
-    email: "ann@example.com",
-    currency: "EUR",
-    notice_days: 3,
-    tolerance_percent: 2.5,
-  }
-
   only = Collection { amount_cents, requested_date: march(day), date: march(day) }
-  Plan { mandate, collections: Map.of_pairs([(1, only)]) }
+  Plan { mandate: anns_mandate(), collections: Map.of_pairs([(1, only)]) }
 }
 
 fn Plan.draft(edit self, now: Moment) -> Int {

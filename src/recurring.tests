@@ -2,9 +2,8 @@
 // the owner's words. The model lists every payment at the start, and changes each one as it's told.
 import time { Date }
 import ./calendar { Calendar }
-import ./mandate { Cents, Mandate }
 import ./plan { Plan }
-import ./samples { march }
+import ./samples { anns_mandate, march }
 import ./schedule { Day, Interval, Terms }
 
 type Days = Int where 0 <= it <= 70
@@ -66,19 +65,12 @@ fn World.new(every: Interval, ahead: Days, period: Period) -> World {
     })
     .filter_map(date => date)
 
-  mandate = Mandate {
-    payer_name: "Ann",
-    email: "ann@example.com",
-    currency: "EUR",
-    notice_days: period,
-    tolerance_percent: 2.5,
-  }
-
   payments = dates
     .filter(date => date <= last_date)
     .map(date => Payment { scheduled_date: date, payment_date: date, requested_date: date })
   day: Int? = if every is :month | :quarter | :year { first.day } else { none }
-  var world = World { plan: Plan { mandate }, payments, first_date: first, last_date, day }
+  plan = Plan { mandate: anns_mandate(period) }
+  var world = World { plan, payments, first_date: first, last_date, day }
   terms = Terms { amount_cents: 100, first_date: first, every, last_date }
   world.plan.add_schedule(id, terms, Calendar([]), world.now)
   world.expect_collections()

@@ -65,12 +65,16 @@ pub fn business() -> TestClient {
   as_user("business").with_header("authorization", "Bearer {token}")
 }
 
-pub const anns_mandate: Str = `{"payer_name":"Ann Lee","email":"ann@example.com","currency":"EUR","notice_days":3,"tolerance_percent":2.5}`
+// Ann's mandate, as a request's body and as a stored row.
+pub const anns_json: Str = `{"payer_name":"Ann Lee","email":"ann@example.com","currency":"EUR","notice_days":3,"tolerance_percent":2.5}`
+
+pub const anns_row: Sql =
+  "insert into mandate values (default, 'Ann Lee', 'ann@example.com', 'EUR', 3, 2.5, false)"
 
 // Bo's terms differ from Ann's in every way.
-pub const bos_mandate: Str = `{"payer_name":"Bo Berg","email":"bo@example.net","currency":"GBP","notice_days":5,"tolerance_percent":0}`
+pub const bos_json: Str = `{"payer_name":"Bo Berg","email":"bo@example.net","currency":"GBP","notice_days":5,"tolerance_percent":0}`
 
-pub fn add_mandate(mandate: Str = anns_mandate) -> Int {
+pub fn add_mandate(mandate: Str = anns_json) -> Int {
   business().post("/mandates", mandate).int_at("id")
 }
 
@@ -212,7 +216,7 @@ pub fn notices_sent_on(id: Int) -> Text {
 
 // Mandate 1 has room for one more collection.
 pub const nearly_full: [Sql] = [
-  "insert into mandate values (default, 'Ann Lee', 'ann@example.com', 'EUR', 3, 2.5, false)",
+  anns_row,
   """
     insert into collection (mandate_id, amount_cents, requested_date, date, status)
     select 1, 100, '2027-01-04', '2027-01-04', 'cancelled' from generate_series(1, 1999)
