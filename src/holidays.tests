@@ -1,10 +1,11 @@
-// Restarts the server with other holidays, and follows a collection for each day to the bank.
+// Scenes in which the server restarts with other holidays.
 import keys
-import server/scenarios { kill, start, wait }
+import sim
+import server/scenarios { checkpoint, kill, start, wait }
 import ./samples { date, march }
 import ./steps {
-  add_collection, add_mandate, business, go_to, noticed_collection, reaches, state, test_keys,
-  with_server, column, debits, notices_sent_on, pass_days,
+  add_collection, add_mandate, business, debits, go_to, noticed_collection, notices_sent_on,
+  pass_days, reaches, state, subjects, test_keys, with_server,
 }
 
 with scenarios
@@ -34,6 +35,53 @@ fn first_day(wanted: Int, told_on: Int, holidays: [Int]) -> Int {
   }
 
   panic("the scene ends in March")
+}
+
+test "the server doesn't start with a holiday that it can't use" {
+  with_server(() => {
+    kill()
+    since = checkpoint()
+    start(["HOLIDAYS=2027-03-26,{each("2027-02-30", "29/03/2027", "9999-12-31")}"])
+    expect since.exit_codes() == [2] and since.was_logged("HOLIDAYS")
+  })
+}
+
+test "a holiday that's added after a notice, and leaves it too short, defers the collection" {
+  with_server(() => {
+    id = noticed_collection(4)
+    kill()
+    go_to(4)
+    start(["HOLIDAYS=2027-03-02"])
+    expect reaches(id, "noticed", 9) and debits().is_empty()
+  })
+}
+
+test "a payer is told at once if their day becomes a holiday, and is charged on the next" {
+  with_server(() => {
+    id = noticed_collection(8)
+    since = checkpoint()
+    kill()
+    start(["HOLIDAYS=2027-03-08"])
+    wait(5s)
+    expect state(id) == "noticed 2027-03-09"
+    expect subjects(since) == ["Direct debit of EUR 100.00 on 2027-03-09"]
+    go_to(9)
+    expect reaches(id, "submitted", 9)
+  })
+}
+
+test "a first notice goes out in time, though holidays have been added to its period" {
+  with_server(() => {
+    id = add_collection(add_mandate(), 10_000, 19)
+    kill()
+    start(["HOLIDAYS=2027-03-15,2027-03-16,2027-03-17"])
+    for day in 1..=12 {
+      go_to(day)
+      wait(3s)
+    }
+
+    expect state(id) == "noticed 2027-03-19"
+  })
 }
 
 test "however the holidays change, no collection is put off further than it has to be" {
@@ -97,6 +145,22 @@ test "holidays that have passed don't become days of notice when they're taken o
     restart([31], 30)
     pass_days("2027-03-30", "2027-04-05")
     expect notices_sent_on(id) == "03-25 03-30" and debits() == ["10000 2027-04-05"]
+  })
+}
+
+test "a collection keeps its day when the holidays that have passed are taken off the list" {
+  with_server(() => {
+    go_to(24)
+    id = add_collection(add_mandate(), 10_000, 24)
+    expect reaches(id, "noticed", 31)
+
+    go_to(30)
+    since = checkpoint()
+    kill()
+    start(["HOLIDAYS=2027-12-24"])
+    go_to(31)
+    wait(5s)
+    expect state(id) == "submitted 2027-03-31" and subjects(since).is_empty()
   })
 }
 

@@ -122,15 +122,6 @@ test "every route needs the token" {
   })
 }
 
-test "the server doesn't start with a holiday that it can't use" {
-  with_server(() => {
-    kill()
-    since = checkpoint()
-    start(["HOLIDAYS=2027-03-26,{each("2027-02-30", "29/03/2027", "9999-12-31")}"])
-    expect since.exit_codes() == [2] and since.was_logged("HOLIDAYS")
-  })
-}
-
 test "the server doesn't start with a token that could be guessed"
     with Keys, KeyChecks =
       FakeKeys.with_keys([("DATABASE_URL", "".bytes), ("API_TOKEN", "fifteen bytes..".bytes)]) {
@@ -271,60 +262,6 @@ test "a collection whose day the service missed gets a new notice, and is deferr
     go_to(10)
     expect reaches(id, "submitted", 10)
     expect debits() == ["10000 2027-03-10"]
-  })
-}
-
-test "a holiday that's added after a notice, and leaves it too short, defers the collection" {
-  with_server(() => {
-    id = noticed_collection(4)
-    kill()
-    go_to(4)
-    start(["HOLIDAYS=2027-03-02"])
-    expect reaches(id, "noticed", 9) and debits().is_empty()
-  })
-}
-
-test "a payer is told at once if their day becomes a holiday, and is charged on the next" {
-  with_server(() => {
-    id = noticed_collection(8)
-    since = checkpoint()
-    kill()
-    start(["HOLIDAYS=2027-03-08"])
-    wait(5s)
-    expect state(id) == "noticed 2027-03-09"
-    expect subjects(since) == ["Direct debit of EUR 100.00 on 2027-03-09"]
-    go_to(9)
-    expect reaches(id, "submitted", 9)
-  })
-}
-
-test "a first notice goes out in time, though holidays have been added to its period" {
-  with_server(() => {
-    id = add_collection(add_mandate(), 10_000, 19)
-    kill()
-    start(["HOLIDAYS=2027-03-15,2027-03-16,2027-03-17"])
-    for day in 1..=12 {
-      go_to(day)
-      wait(3s)
-    }
-
-    expect state(id) == "noticed 2027-03-19"
-  })
-}
-
-test "a collection keeps its day when the holidays that have passed are taken off the list" {
-  with_server(() => {
-    go_to(24)
-    id = add_collection(add_mandate(), 10_000, 24)
-    expect reaches(id, "noticed", 31)
-
-    go_to(30)
-    since = checkpoint()
-    kill()
-    start(["HOLIDAYS=2027-12-24"])
-    go_to(31)
-    wait(5s)
-    expect state(id) == "submitted 2027-03-31" and subjects(since).is_empty()
   })
 }
 
