@@ -1,15 +1,143 @@
-// What the business is shown while the relay doesn't take a notice.
+// Scenes of when a notice goes out, and of what the business is shown while it can't.
 import keys
+import sim
 import server/scenarios {
-  PeerResponse, becomes_true, checkpoint, kill, move_clock, set_peer, start, wait,
+  PeerResponse, becomes_true, checkpoint, consistently, kill, last_as_reply, move_clock, set_peer,
+  start, wait,
 }
+import ./samples { march }
 import ./steps {
-  add_collection, add_mandate, bounce, business, cancel, go_to, mail_error, reaches, revise,
-  set_email, state, test_keys, with_server,
+  add_collection, add_mandate, bounce, business, cancel, debits, go_to, go_to_moment, mail_error,
+  reaches, revise, set_email, state, subjects, test_keys, with_server,
 }
 
 with scenarios
 with Keys, keys.KeyChecks = test_keys()
+
+test "a notice is mailed once, two business days before it has to be" {
+  with_server(() => {
+    since = checkpoint()
+    id = add_collection(add_mandate(), 10_000, 17)
+    go_to(9)
+    expect consistently(3s, () => subjects(since).is_empty())
+
+    go_to(10)
+    expect reaches(id, "noticed", 17)
+    expect consistently(3s, () => subjects(since) == ["Direct debit of EUR 100.00 on 2027-03-17"])
+    letter = last_as_reply(since.outgoing_calls("MAIL ann@example.com"))
+    expect letter.contains("Acme Water will collect EUR 100.00")
+      and letter.contains("up to EUR 2.50")
+
+    listed = business().get("/collections/{id}/notices")
+    expect listed.int_at("items.size") == 1 and listed.text_at("items.0.delivery") == "delivered"
+    expect listed.text_at("items.0.sent_at").starts_with("2027-03-10T09:00")
+  })
+}
+
+test "a collection that's cancelled before its notice gets none" {
+  with_server(() => {
+    (since, ann) = (checkpoint(), add_mandate())
+    _ = cancel(add_collection(ann, 100, 17))
+    kept = add_collection(ann, 200, 17)
+    go_to(10)
+    expect reaches(kept, "noticed", 17)
+    expect consistently(3s, () => subjects(since) == ["Direct debit of EUR 2.00 on 2027-03-17"])
+  })
+}
+
+test "a notice that the relay held up names the date that's possible once it goes out" {
+  with_server(() => {
+    since = checkpoint()
+    set_peer("smtp", :down)
+    id = add_collection(add_mandate(), 10_000, 4)
+    wait(10s)
+    expect state(id) == "awaiting_notice 2027-03-04"
+    expect business().get("/collections/{id}/notices").int_at("items.size") == 1
+
+    go_to(3)
+    set_peer("smtp", :ok)
+    expect reaches(id, "noticed", 8, 2m)
+    expect subjects(since) == ["Direct debit of EUR 100.00 on 2027-03-08"]
+  })
+}
+
+test "a notice that the relay refuses has bounced, and can be sent to the same address again" {
+  with_server(() => {
+    set_peer("smtp", :status(550))
+    id = add_collection(add_mandate(), 10_000, 4)
+    expect reaches(id, "held", 4)
+    expect business().get("/collections/{id}/notices").text_at("items.0.delivery") == "bounced"
+
+    set_peer("smtp", :ok)
+    expect set_email(1, "ann@example.com").status() == 200
+    expect reaches(id, "noticed", 4)
+  })
+}
+
+test "a relay that takes minutes to confirm gets the notice once" {
+  with_server(() => {
+    since = checkpoint()
+    set_peer("smtp", :slow(3m))
+    id = add_collection(add_mandate(), 10_000, 4)
+    expect reaches(id, "noticed", 4, 5m) and subjects(since).size == 1
+  })
+}
+
+test "a notice that the relay accepts after midnight counts from the new day" {
+  with_server(() => {
+    since = checkpoint()
+    go_to_moment(march(2).start_of_day() - 10s)
+    set_peer("smtp", :slow(20s))
+    id = add_collection(add_mandate(), 10_000, 4)
+    expect reaches(id, "noticed", 5, 2m)
+    expect subjects(since)
+      == ["Direct debit of EUR 100.00 on 2027-03-04", "Direct debit of EUR 100.00 on 2027-03-05"]
+    expect business()
+      .get("/collections/{id}/notices")
+      .text_at("items.0.sent_at")
+      .starts_with("2027-03-02T00:00")
+
+    go_to(4)
+    expect consistently(3s, () => debits().is_empty())
+    go_to(5)
+    expect reaches(id, "submitted", 5) and debits() == ["10000 2027-03-05"]
+  })
+}
+
+test "a notice is still tried after the relay has been down for a week" {
+  with_server(() => {
+    set_peer("smtp", :down)
+    id = add_collection(add_mandate(), 10_000, 4)
+    for day in 1..=7 {
+      go_to(day)
+      wait(5s)
+    }
+
+    set_peer("smtp", :ok)
+    go_to(8)
+    expect reaches(id, "noticed", 11, 2m)
+  })
+}
+
+test "whatever fails while a notice is mailed, the payer gets it" {
+  set_time_limit(5m)
+  with_server(() => {
+    since = checkpoint()
+    id = add_collection(add_mandate(), 10_000, 17)
+    simulate(() => {
+      go_to(10)
+      wait(2s)
+    })
+
+    expect reaches(id, "noticed", 17, 1h)
+    mailed = since.outgoing_calls("MAIL")
+    expect mailed.first() is some(first)
+      and first.header("subject") == "Direct debit of EUR 100.00 on 2027-03-17"
+      and mailed.all(sent => sent.header("message-id") == first.header("message-id"))
+  })
+}
+
+// ## A run of failures to mail
 
 // Returns the field's JSON, which may be null.
 fn failing_since(id: Int) -> Text {
