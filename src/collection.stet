@@ -1,4 +1,4 @@
-// One payment that's to be collected under a mandate, and what happens to it next.
+// One amount that's to be collected under a mandate, and what happens to it next.
 import json { Json }
 import sql { Row }
 import time { Date }
