@@ -40,7 +40,7 @@ None.
 ### The bank
 - A collection is submitted just after midnight UTC on its date, and tried all that day. From the first try it can't be revised.
 - If a collection's day passes without the bank getting it, it gets a new notice and is deferred, unless it has been cancelled meanwhile. It isn't charged late. It keeps its amount, even if its schedule's price changed while it was `submitting`.
-- Cancelling the mandate or reporting a bounce stops the tries of a `submitting` collection, and doesn't set `cancel_requested`. Neither recalls a debit, so it ends the next day as `submitted` if the bank has it. Otherwise it's then `cancelled` or `held`, and setting the same address before then doesn't release it.
+- Cancelling the mandate or reporting a bounce stops the tries of a `submitting` collection, and doesn't set `cancel_requested`. Neither recalls a debit, so it ends the next day as `submitted` if the bank has it. Otherwise it's then `cancelled` or `held`, and setting the same address before then doesn't release it. A bounce that's reported after the bank has the collection is still recorded.
 
 ### Mandates and schedules
 - Another notice period, tolerance or currency needs a new mandate.
